@@ -74,7 +74,9 @@ pub fn patch_around(start: Spot, allowed: Set<Spot>) -> List<Spot> {
       invariant done < patch.size and patch[done] == here
       invariant is_connected(patch) and is_complete(patch[..done], patch, allowed)
       invariant every spot: Spot { seen.has(spot) == patch.has(spot) }
-      invariant every spot in around[..at] { if allowed.has(spot) { patch.has(spot) } }
+      invariant every spot in around[..at] {
+        if allowed.has(spot) { patch.has(spot) }
+      }
 
       if allowed.has(next) and not seen.has(next) {
         prove touches(patch[done], next)
