@@ -45,6 +45,29 @@ pub fn Crown.healthy_spots(self) -> Set<Spot> {
   spots
 }
 
+// The part that's on the chosen spots, and the rest.
+pub fn Crown.split(self, chosen: Set<Spot>) -> (Crown, Crown) {
+  claim result.0.cells.size + result.1.cells.size == @cells.size
+  claim every spot: Spot {
+    (has_it, lacks_it) = if chosen.has(spot) { (result.0, result.1) } else { (result.1, result.0) }
+    has_it.cells.get(spot) == @cells.get(spot)
+      and has_it.buds.get(spot) == @buds.get(spot)
+      and not lacks_it.cells.has(spot)
+  }
+
+  inside = Crown {
+    cells: @cells.filter((spot, _) => chosen.has(spot)),
+    buds: @buds.filter((spot, _) => chosen.has(spot)),
+  }
+
+  outside = Crown {
+    cells: @cells.filter((spot, _) => not chosen.has(spot)),
+    buds: @buds.filter((spot, _) => not chosen.has(spot)),
+  }
+
+  (inside, outside)
+}
+
 // The point that it would balance on.
 pub fn Crown.middle(self) -> Point {
   var total = Point { x: 0, y: 0 }

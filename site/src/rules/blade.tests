@@ -1,0 +1,20 @@
+const level = Stroke { from: Point { x: 0, y: 0 }, to: Point { x: 100, y: 0 } }
+
+test "a bud is struck up to its radius away, on either side" {
+  for (y, is_struck) in [(0, true), (11, true), (-11, true), (12, false), (-12, false)] {
+    expect level.strikes_bud_at(Point { x: 50, y }) == is_struck
+  }
+}
+
+test "distance is measured square to a slanting cut" {
+  slant = Stroke { from: Point { x: 0, y: 0 }, to: Point { x: 30, y: 40 } }
+  expect slant.strikes_bud_at(Point { x: 13, y: 0 })      // 10.4 away
+  expect not slant.strikes_bud_at(Point { x: 14, y: 0 })  // 11.2 away
+}
+
+test "a stroke crosses only the cells between its ends" {
+  expect level.crosses_cell_at(Point { x: 90, y: 5 })
+  expect not level.crosses_cell_at(Point { x: 110, y: 0 })
+  expect not level.crosses_cell_at(Point { x: -10, y: 0 })
+  expect not level.crosses_cell_at(Point { x: 50, y: 13 })
+}

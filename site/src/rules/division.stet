@@ -1,0 +1,176 @@
+// A lifted crown and the pieces that it has been cut into.
+import ./blade { Stroke }
+import ./crown { Crown }
+import ./lattice { Point, Spot, patch_around }
+
+pub data Piece {
+  crown: Crown,
+  // How far it has been pushed from its place in the whole crown.
+  offset: Point = Point { x: 0, y: 0 },
+  // The cuts that shaped it, measured as if it hadn't been pushed.
+  faces: List<Stroke> = [],
+}
+
+spec fn holding_cell(pieces: [Piece], spot: Spot) -> Int {
+  pieces.count(piece => piece.crown.cells.has(spot))
+}
+
+spec fn holding_bud(pieces: [Piece], spot: Spot) -> Int {
+  pieces.count(piece => piece.crown.buds.has(spot))
+}
+
+spec fn total_cells(pieces: [Piece]) -> Int { pieces.sum(piece => piece.crown.cells.size) }
+
+// Each of the part's cells and buds is just as it is in the whole.
+spec fn is_part_of(part: Crown, whole: Crown) -> Bool {
+  (every spot, tissue in part.cells { whole.cells.get(spot) == tissue })
+    and every spot, bud in part.buds { whole.buds.get(spot) == bud }
+}
+
+// Each cell is in exactly one piece, the weights add up, and nothing has been added or altered.
+spec fn add_up_to(pieces: [Piece], whole: Crown) -> Bool {
+  (every spot: Spot { holding_cell(pieces, spot) == Int(whole.cells.has(spot)) })
+    and total_cells(pieces) == whole.cells.size
+    and every piece in pieces { is_part_of(piece.crown, whole) }
+}
+
+pub type Division {
+  pub readonly whole: Crown,
+  pub readonly pieces: List<Piece>,
+  pub readonly destroyed: Set<Spot>,
+  pub readonly cuts: Int,
+}
+  // The cut pieces add up to the original crown.
+  claim add_up_to(@pieces, @whole)
+  // Each bud belongs to exactly one piece or is destroyed, and never both.
+  claim every spot: Spot {
+    holding_bud(@pieces, spot) + Int(@destroyed.has(spot)) == Int(@whole.buds.has(spot))
+  }
+
+pub fn Division.new(whole: Crown) -> Division {
+  claim identical(result.whole, whole) and result.destroyed.is_empty()
+
+  Division { whole, pieces: [Piece { crown: whole }], destroyed: Set(), cuts: 0 }
+}
+
+pub fn Piece.is_under(self, stroke: Stroke) -> Bool {
+  blade = stroke.relative_to(@offset)
+  @crown.cells.any((spot, _) => blade.crosses_cell_at(spot.center()))
+}
+
+fn Piece.is_struck_at(self, spot: Spot, stroke: Stroke) -> Bool {
+  stroke.relative_to(@offset).strikes_bud_at(spot.center())
+}
+
+// What's left after one more cut, or none if that wouldn't part anything.
+pub fn Division.after(self, stroke: Stroke) -> Division? {
+  claim if result is some(next) { identical(next.whole, @whole) }
+
+  // A bud is destroyed by the blade, and by nothing else.
+  claim if result is some(next) {
+    every spot: Spot {
+      next.destroyed.has(spot) == (@destroyed.has(spot) or loses_bud(@pieces, spot, stroke))
+    }
+  }
+
+  var pieces = List<Piece>(), destroyed = copy @destroyed
+  for at, piece in @pieces {
+    invariant every spot: Spot {
+      holding_cell(pieces, spot) == holding_cell(@pieces[..at], spot)
+    }
+
+    invariant total_cells(pieces) == total_cells(@pieces[..at])
+    invariant every it in pieces { is_part_of(it.crown, @whole) }
+    invariant every spot: Spot {
+      destroyed.has(spot) == (@destroyed.has(spot) or loses_bud(@pieces[..at], spot, stroke))
+    }
+
+    invariant every spot: Spot {
+      holding_bud(pieces, spot) + Int(destroyed.has(spot))
+        == holding_bud(@pieces[..at], spot) + Int(@destroyed.has(spot))
+    }
+
+    if piece.is_under(stroke) {
+      pieces.append(piece.cut(stroke, edit destroyed))
+    } else {
+      pieces.push(piece)
+    }
+  }
+
+  if pieces.size <= @pieces.size { return none }
+  Division { whole: @whole, pieces, destroyed, cuts: @cuts + 1 }
+}
+
+spec fn loses_bud(pieces: [Piece], spot: Spot, stroke: Stroke) -> Bool {
+  any piece in pieces {
+    piece.crown.buds.has(spot) and piece.is_under(stroke) and piece.is_struck_at(spot, stroke)
+  }
+}
+
+fn Piece.cut(self, stroke: Stroke, edit destroyed: Set<Spot>) -> List<Piece> {
+  claim add_up_to(result, @crown)
+  claim every spot: Spot {
+    is_lost = @crown.buds.has(spot) and @is_struck_at(spot, stroke)
+    destroyed.has(spot) == ((old destroyed).has(spot) or is_lost)
+      and holding_bud(result, spot) + Int(is_lost) == Int(@crown.buds.has(spot))
+  }
+
+  var crown = copy @crown
+  for spot, _ in @crown.buds {
+    invariant identical(crown.cells, @crown.cells)
+    invariant every it: Spot {
+      is_lost = @crown.buds.has(it) and not _rest.has(it) and @is_struck_at(it, stroke)
+      destroyed.has(it) == ((old destroyed).has(it) or is_lost)
+        and crown.buds.get(it) == if is_lost { none } else { @crown.buds.get(it) }
+    }
+
+    if @is_struck_at(spot, stroke) {
+      crown.remove_bud(spot)
+      destroyed.add(spot)
+    }
+  }
+
+  blade = stroke.relative_to(@offset)
+  faces = @faces + [blade]
+  (left, right) = crown.split(Set.of(crown.cells.keys().filter(it => blade.lean(it.center()) < 0)))
+  prove is_part_of(left, @crown) and is_part_of(right, @crown)
+  lumps(left, @offset, faces) + lumps(right, @offset, faces)
+}
+
+// A cut across a hollow can leave several lumps on one side, and each is a piece of its own.
+fn lumps(crown: Crown, offset: Point, faces: [Stroke]) -> List<Piece> {
+  claim add_up_to(result, crown)
+  claim every spot: Spot { holding_bud(result, spot) == Int(crown.buds.has(spot)) }
+
+  var pieces = List<Piece>(), rest = copy crown
+  while not rest.cells.is_empty() {
+    invariant every spot: Spot {
+      holding_cell(pieces, spot) + Int(rest.cells.has(spot)) == Int(crown.cells.has(spot))
+    }
+
+    invariant every spot: Spot {
+      holding_bud(pieces, spot) + Int(rest.buds.has(spot)) == Int(crown.buds.has(spot))
+    }
+
+    invariant total_cells(pieces) + rest.cells.size == crown.cells.size
+    invariant is_part_of(rest, crown) and every it in pieces { is_part_of(it.crown, crown) }
+
+    spots = rest.cells.keys()
+    (lump, others) = rest.split(Set.of(patch_around(spots[0], Set.of(spots))))
+    pieces.push(Piece { crown: lump, offset, faces })
+    rest = others
+  }
+
+  pieces
+}
+
+// Pushes each piece out from the middle, so that there's room to see it and to cut it again.
+pub fn Division.spread_out(edit self) {
+  claim identical(@whole, old @whole) and identical(@destroyed, old @destroyed)
+
+  middle = @whole.middle()
+  for edit piece in @pieces {
+    away = piece.crown.middle().minus(middle)
+    piece.offset = Point { x: away.x / 4, y: away.y / 4 }
+  }
+}

@@ -1,0 +1,70 @@
+import ./helpers { Change, block_with, drawn }
+
+fn line(x1: Int, y1: Int, x2: Int, y2: Int) -> Stroke {
+  Stroke { from: Point { x: x1, y: y1 }, to: Point { x: x2, y: y2 } }
+}
+
+fn down_at(x: Int) -> Stroke { line(x, -50, x, 300) }
+
+fn Division.then(self, stroke: Stroke) -> Division { @after(stroke) else panic("nothing was cut") }
+
+fn Division.weights(self) -> List<Int> { @pieces.map(piece => piece.crown.grams()).sorted() }
+
+test "a cut between buds keeps them both" {
+  division = Division(drawn("1*1 1 1 1*")).then(down_at(30))
+  expect division.weights() == [20, 30] and division.destroyed.is_empty()
+  expect division.pieces.all(piece => piece.crown.living_buds() == 1)
+}
+
+test "a cut through a bud destroys it, and keeps the root under it" {
+  division = Division(drawn("1*1 1*1 1*")).then(down_at(40))
+  expect division.destroyed.keys() == [Spot { column: 4, row: 0 }]
+  expect division.weights() == [20, 30]
+}
+
+test "a cut across a horseshoe makes three pieces" {
+  horseshoe = drawn("1 1 1 1\n 1\n1 1 1 1 1")
+  expect Division(horseshoe).then(down_at(35)).weights() == [20, 30, 50]
+}
+
+test "a stroke that misses, or has no length, cuts nothing" {
+  division = Division(drawn("1*1 1"))
+  expect division.after(down_at(200)) is none
+  expect division.after(line(20, 0, 20, 0)) is none
+  expect division.after(line(30, -90, 30, -40)) is none
+}
+
+test "a short stroke goes right through the piece that it's on, and spares the others" {
+  halves = Division(drawn("1 1 1 1*\n 1 1 1 1\n1 1 1 1")).then(down_at(35))
+  thirds = halves.then(line(-10, 8, 15, 8))
+  expect thirds.weights() == [20, 40, 60] and thirds.destroyed.is_empty()
+  expect halves.then(line(-10, 8, 90, 8)).destroyed.size == 1
+}
+
+test "a piece is cut where it lies, after it has been pushed aside" {
+  var division = Division(drawn("1 ".repeat(15) + "1*" + "1 ".repeat(4))).then(down_at(190))
+  division.spread_out()
+  expect division.pieces.map(piece => piece.offset.x).sorted() == [-25, 25]
+  expect division.then(down_at(325)).destroyed.size == 1
+  expect division.then(down_at(300)).destroyed.is_empty()
+}
+
+test "each piece is one lump, on one side of each of its cuts" (
+  changes: List<Change>,
+  strokes: List<(u8, u8, u8, u8)>,
+) {
+  var division = Division(block_with(changes))
+  for (x1, y1, x2, y2) in strokes[..min(strokes.size, 4)] {
+    division = division.after(line(x1, y1, x2, y2)) else continue
+    division.spread_out()
+  }
+
+  for piece in division.pieces {
+    if piece.faces.is_empty() { continue }
+    spots = piece.crown.cells.keys()
+    expect patch_around(spots[0], Set.of(spots)).size == spots.size
+    for face in piece.faces {
+      expect Set.of(spots.map(spot => face.lean(spot.center()) < 0)).size == 1
+    }
+  }
+}
