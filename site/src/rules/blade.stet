@@ -1,5 +1,4 @@
 // The geometry of one straight cut.
-import json { Json }
 import ./lattice { Point }
 
 // A bud whose middle is this close to a cut is destroyed. Buds are drawn this size.
@@ -11,7 +10,6 @@ const cell_radius = 12
 // A line that the player has drawn. It picks which pieces to cut, and the spade then goes right
 // through each of them.
 pub data Stroke { from: Point, to: Point }
-pub Stroke is Json
 
 fn dot(a: Point, b: Point) -> Int { a.x * b.x + a.y * b.y }
 

@@ -1,6 +1,5 @@
 // The honeycomb that crowns grow on. A crown is a set of its cells, so a cut can share them out
 // with nothing lost to rounding.
-import json { Json }
 
 // A place on the honeycomb. Cells in a row are two columns apart, and each row is shifted by one
 // column from the last.
@@ -8,7 +7,6 @@ pub data Spot { column: Int, row: Int }
 
 // A place on the bench, where neighboring cells are about 20 apart.
 pub data Point { x: Int, y: Int }
-pub Point is Json
 
 pub fn Point.plus(self, other: Point) -> Point { Point { x: @x + other.x, y: @y + other.y } }
 

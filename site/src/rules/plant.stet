@@ -1,0 +1,73 @@
+// A crown that's alive in the ground.
+import json { Json }
+import random { Rng }
+import ./crown { Crown }
+import ./growth { grew_from, grown, is_crowded }
+import ./sketch { Sketch }
+import ./sprouting { can_sprout, fed_buds, is_viable }
+
+pub type Plant {
+  pub readonly crown: Crown,
+  // The years since it was planted.
+  pub readonly age: Size,
+  // The number of divisions between it and Gran's clump.
+  pub readonly generation: Size,
+}
+  // Nothing grows in any garden without a living bud and enough connected healthy root.
+  claim is_viable(@crown)
+
+// Plants a piece just as it was cut. This is none if it won't sprout.
+pub fn Plant.from_piece(piece: Crown, generation: Size) -> Plant? {
+  claim (result is not none) == is_viable(piece)
+  claim if result is some(plant) { identical(plant.crown, piece) }
+
+  if not can_sprout(piece) { return none }
+  Plant { crown: piece, age: 0, generation }
+}
+
+// This is none if age and rot have left it unable to sprout again.
+pub fn Plant.next_year(self, edit rng: Rng) -> Plant? {
+  claim if result is some(plant) { grew_from(plant.crown, @crown) }
+
+  crown = grown(@crown, edit rng)
+  if not can_sprout(crown) { return none }
+  Plant { crown, age: @age + 1, generation: @generation }
+}
+
+pub fn Plant.is_crowded(self) -> Bool { is_crowded(@crown) }
+
+// The stalks that it will give this summer. A plant is left unpicked in its first year.
+pub fn Plant.stalks(self) -> Size {
+  if @age == 0 { return 0 }
+  fed_buds(@crown).size * if @is_crowded() { 1 } else { 2 }
+}
+
+// Gran's clump, which has gone too long without dividing but still has plenty of life in it.
+pub fn Plant.heirloom(edit rng: Rng) -> Plant {
+  loop {
+    plant = left_for_years(7, edit rng) else continue
+    has_character = 100 <= plant.crown.rot_grams() <= 500 and fed_buds(plant.crown).size >= 7
+    if plant.is_crowded() and has_character { return plant }
+  }
+}
+
+fn left_for_years(years: Int, edit rng: Rng) -> Plant? {
+  rows = ["  3 3 3 3 3", " 3 3 3 3 3 3", "3 3*3 3 3 3 3", " 3 3 3 3 3*3", "  3 3 3 3 3", "   3 3 3"]
+  var plant = try Plant.from_piece(try Sketch { rows: rows.map(row => Text(row)) }.crown(), 0)
+  for _ in 0..years { plant = try plant.next_year(edit rng) }
+  plant
+}
+
+data SavedPlant { sketch: Sketch, age: Size, generation: Size }
+SavedPlant is Json
+
+pub Plant is StandIn {
+  fn stand_in(self) -> SavedPlant {
+    SavedPlant { sketch: Sketch.of(@crown), age: @age, generation: @generation }
+  }
+
+  fn from_stand_in(take saved: SavedPlant) -> Plant? {
+    plant = try Plant.from_piece(try saved.sketch.crown(), saved.generation)
+    Plant { ..plant, age: saved.age }
+  }
+}
