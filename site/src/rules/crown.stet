@@ -30,6 +30,10 @@ pub fn Crown.grams(self) -> Int { @cells.size * grams_per_cell }
 
 pub fn Crown.rot_grams(self) -> Int { @cells.count((_, tissue) => tissue is :rot) * grams_per_cell }
 
+pub fn Crown.wood_grams(self) -> Int {
+  @cells.count((_, tissue) => tissue is :wood) * grams_per_cell
+}
+
 pub fn Crown.living_buds(self) -> Int { @buds.count((_, bud) => bud is :living) }
 
 pub fn Crown.is_healthy_at(self, spot: Spot) -> Bool { @cells.get(spot) is some(:root(_)) }
