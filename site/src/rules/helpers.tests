@@ -1,5 +1,8 @@
+import json
 import ./crown { Bud, Crown, Tissue }
 import ./lattice { Spot }
+import ./game { Game }
+import ./plant { Plant }
 import ./sketch { Sketch }
 
 pub fn drawn(picture: Str) -> Crown {
@@ -25,3 +28,32 @@ pub fn block_with(changes: [Change]) -> Crown {
 
   crown
 }
+
+// A plant of this shape, which is old enough to lift.
+pub fn settled(picture: Str) -> Plant {
+  saved = json.fill(`{"sketch": ?, "age": 4, "generation": 0}`, Sketch.of(drawn(picture)))
+  json.try_decode<Plant>(saved) else panic("that couldn't be alive")
+}
+
+// A game whose only plant is this one, in the middle bed.
+pub fn game_with(picture: Str) -> Game {
+  var game = Game(1)
+  game.beds[1] = settled(picture)
+  game
+}
+
+// Ten rows of 16 cells, which cut into four even quarters at x = 155 and y = 76. The top left one
+// has a bud, the top right has two buds and 20 g of rot, the bottom left has a bud and 10 g of
+// wood, and the bottom right has only a dead bud.
+pub const slab = """
+  1 1 1 1 1 1 1 1 1 1 1 1 1 1 # #
+   1 1 1 1 1 1 1 1 1 1 1 1 1 1 1 1
+  1 1 1*1 1 1 1 1 1 1 1*1 1 1*1 1
+   1 1 1 1 1 1 1 1 1 1 1 1 1 1 1 1
+  1 1 1 1 1 1 1 1 1 1 1 1 1 1 1 1
+   1 1 1 1 1 1 1 1 1 1 1 1 1 1 1 1
+  1 1 1 1 1 1 1 1 1 1 1 1 1 1 1 1
+   1 1 1 1*1 1 1 1 1 1 1 1x1 1 1 1
+  1 1 1 1 1 1 1 1 1 1 1 1 1 1 1 1
+   = 1 1 1 1 1 1 1 1 1 1 1 1 1 1 1
+  """

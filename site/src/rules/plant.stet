@@ -58,8 +58,8 @@ fn left_for_years(years: Int, edit rng: Rng) -> Plant? {
   plant
 }
 
-data SavedPlant { sketch: Sketch, age: Size, generation: Size }
-SavedPlant is Json
+pub data SavedPlant { sketch: Sketch, age: Size, generation: Size }
+pub SavedPlant is Json
 
 pub Plant is StandIn {
   fn stand_in(self) -> SavedPlant {

@@ -1,0 +1,161 @@
+// Finding a home for each piece of a divided crown.
+import ./crown { Crown }
+import ./division { Division }
+import ./game { Bed, Game, Garden, bed_count }
+import ./plant { Plant }
+import ./village { Neighbor }
+import ./wishes { Appraisal }
+
+pub type Home = bed(Bed) | neighbor(Neighbor) | compost
+
+pub type Refusal = not_that_crown | uncut | wont_sprout | taken | not_wanted
+
+pub spec fn plant_at(game: Game, home: Home) -> Plant? {
+  match home {
+    :bed(bed) => game.beds.get(bed)
+    :neighbor(neighbor) => game.gardens.get(neighbor)?.plant
+    :compost => none
+  }
+}
+
+// Ends a division by sending each piece to the home at the same place in `homes`.
+pub fn replanted(game: Game, lifted: Bed, division: Division, homes: [Home]) -> Game {
+  require homes.size == division.pieces.size
+
+  // Each piece that isn't composted grows where it was sent, in just the shape that it was cut.
+  claim if succeeds {
+    every i, home in homes {
+      home is :compost
+        or (plant_at(result, home) is some(plant)
+          and identical(plant.crown, division.pieces[i].crown))
+    }
+  }
+
+  // No other plant is dug up or replaced.
+  claim if succeeds {
+    every home: Home {
+      if home != :bed(lifted) and plant_at(game, home) is not none {
+        identical(plant_at(result, home), plant_at(game, home))
+      }
+    }
+  }
+
+  // No plant comes from nowhere, and the lifted one is gone.
+  claim if succeeds {
+    every home: Home {
+      if plant_at(result, home) is not none and not homes.has(home) {
+        home != :bed(lifted) and plant_at(game, home) is not none
+      }
+    }
+  }
+
+  var next = copy game
+  parent = next.beds.swap_remove(lifted) else fail Refusal.not_that_crown
+  if parent.crown != division.whole or parent.age == 0 { fail Refusal.not_that_crown }
+  if division.cuts == 0 { fail Refusal.uncut }
+  next.note(:divided(division.pieces.size, division.destroyed.size))
+  for i, home in homes {
+    settle(edit next, division.pieces[i].crown, parent.generation + 1, home)
+  }
+
+  next
+}
+
+fn settle(edit game: Game, piece: Crown, generation: Size, home: Home) {
+  claim if succeeds and home is not :compost {
+    plant_at(old game, home) is none
+      and plant_at(game, home) is some(plant)
+      and identical(plant.crown, piece)
+  }
+
+  claim every other: Home {
+    other == home or identical(plant_at(game, other), plant_at(old game, other))
+  }
+
+  if home is :compost { return }
+  plant = Plant.from_piece(piece, generation) else fail Refusal.wont_sprout
+  if home is :bed(bed) {
+    if game.beds.has(bed) { fail Refusal.taken }
+    game.beds[bed] = plant
+  } else if home is :neighbor(neighbor) {
+    if game.gardens.has(neighbor) { fail Refusal.taken }
+    if not is_wanted(game, neighbor, Appraisal.of(piece)) { fail Refusal.not_wanted }
+    game.give(plant, neighbor, giver: none)
+  }
+}
+
+fn is_wanted(game: Game, neighbor: Neighbor, piece: Appraisal) -> Bool {
+  game.wanting_plants.has(neighbor) and neighbor.wish.is_met_by(piece)
+}
+
+// The lifted crown's own bed comes first.
+fn free_beds(game: Game, lifted: Bed) -> List<Home> {
+  var beds: List<Home> = [:bed(lifted)]
+  for bed in 0..bed_count {
+    if not game.beds.has(bed) { beds.push(:bed(bed)) }
+  }
+
+  beds
+}
+
+// Everywhere that this piece could go.
+pub fn homes_for(game: Game, lifted: Bed, piece: Appraisal) -> List<Home> {
+  if not piece.sprouts { return [:compost] }
+  takers = game.wanting_plants.filter(neighbor => is_wanted(game, neighbor, piece))
+  takers.map(neighbor => Home.neighbor(neighbor)) + free_beds(game, lifted) + [:compost]
+}
+
+// A good first plan. It leaves you a plant if it can, then pleases as many neighbors as it can, and
+// then keeps the best of what's left.
+pub fn suggest_homes(game: Game, lifted: Bed, pieces: [Appraisal]) -> List<Home> {
+  var plans = [List.filled(pieces.size, Home.compost)].list()
+  for neighbor in game.wanting_plants {
+    plans += plans.flat_map(plan => ways_to_please(neighbor, plan, pieces))
+  }
+
+  for edit plan in plans { fill_beds(edit plan, free_beds(game, lifted), pieces) }
+  plans.max_by(plan => merit(game, plan, pieces)) else panic("composting everything is a plan")
+}
+
+fn ways_to_please(neighbor: Neighbor, plan: [Home], pieces: [Appraisal]) -> List<List<Home>> {
+  var ways = List<List<Home>>()
+  for i, piece in pieces {
+    if plan[i] is :compost and neighbor.wish.is_met_by(piece) {
+      var way: List<Home> = plan
+      way[i] = :neighbor(neighbor)
+      ways.push(way)
+    }
+  }
+
+  ways
+}
+
+fn fill_beds(edit plan: List<Home>, beds: [Home], pieces: [Appraisal]) {
+  var spare =
+    List.filled_by(plan.size, i => i).filter(i => plan[i] is :compost and pieces[i].sprouts)
+  spare.sort_by(i => -pieces[i].promise())
+  for rank in 0..min(beds.size, spare.size) { plan[spare[rank]] = beds[rank] }
+}
+
+fn merit(game: Game, plan: [Home], pieces: [Appraisal]) -> (Bool, Int, Int) {
+  var promise = 0
+  for i, home in plan {
+    if home is :bed(_) { promise += pieces[i].promise() }
+  }
+
+  (leaves_you_a_plant(game, plan), plan.count(home => home is :neighbor(_)), promise)
+}
+
+// The lifted crown is still among the game's beds, so it doesn't count.
+pub fn leaves_you_a_plant(game: Game, plan: [Home]) -> Bool {
+  game.beds.size > 1 or plan.any(home => home is :bed(_))
+}
+
+// Sends one piece somewhere else. A piece that was going there takes its old home if that suits.
+pub fn redirect(edit plan: List<Home>, piece: Size, home: Home, options: [List<Home>]) {
+  if home is not :compost and plan.find(home) is some(ousted) {
+    plan[ousted] = if options[ousted].has(plan[piece]) { plan[piece] } else { :compost }
+  }
+
+  plan[piece] = home
+}

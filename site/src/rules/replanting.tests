@@ -1,0 +1,75 @@
+import ./blade { Stroke }
+import ./helpers { game_with, settled, slab }
+import ./lattice { Point }
+
+// The pieces are the slab's top right, bottom right, top left and bottom left.
+fn quartered(game: Game) -> Division {
+  down = Stroke { from: Point { x: 155, y: -50 }, to: Point { x: 155, y: 300 } }
+  across = Stroke { from: Point { x: -50, y: 76 }, to: Point { x: 400, y: 76 } }
+  Division(game.beds[1].crown).after(down)?.after(across) else panic("the cuts missed")
+}
+
+fn appraisals(game: Game) -> List<Appraisal> {
+  quartered(game).pieces.map(piece => Appraisal.of(piece.crown))
+}
+
+test "each piece goes to its home, as the next generation" {
+  game = game_with(slab)
+  next = replanted(game, 1, quartered(game), [:bed(0), :compost, :neighbor(:wren), :compost])
+  expect next.beds.keys() == [0] and next.beds[0].crown.rot_grams() == 20
+  expect next.gardens.keys() == [:wren] and next.gardens[:wren].plant.generation == 1
+  expect next.wanting_plants == [:okafor, :lindqvist]
+  expect not next.can_lift(0)
+}
+
+test "a plan that breaks a rule is refused" {
+  var game = game_with(slab)
+  game.beds[2] = settled(slab)
+  cut = quartered(game)
+  expect replanted(game, 1, cut, [:compost, :bed(0), :compost, :compost]) fails Refusal.wont_sprout
+  expect replanted(game, 1, cut, [:bed(2), :compost, :compost, :compost]) fails Refusal.taken
+  expect replanted(game, 1, cut, [:bed(0), :compost, :bed(0), :compost]) fails Refusal.taken
+  for who in [Neighbor.lindqvist, :pym] {
+    expect replanted(game, 1, cut, [
+      :neighbor(who),
+      :compost,
+      :compost,
+      :compost,
+    ]) fails Refusal.not_wanted
+  }
+
+  expect replanted(game, 1, Division(cut.whole), [:bed(1)]) fails Refusal.uncut
+}
+
+test "one division can't be planted twice" {
+  game = game_with(slab)
+  plan: List<Home> = [:bed(1), :compost, :compost, :compost]
+  next = replanted(game, 1, quartered(game), plan)
+  expect replanted(next, 1, quartered(game), plan) fails Refusal.not_that_crown
+}
+
+test "the suggested plan keeps you one piece before it pleases everyone" {
+  var game = game_with(slab)
+  plan = suggest_homes(game, 1, appraisals(game))
+  expect plan[0] == :bed(1) and plan[1] == :compost
+  expect plan.count(home => home is :neighbor(_)) == 2
+
+  game.beds[0] = settled(slab)
+  expect suggest_homes(game, 1, appraisals(game)).count(home => home is :neighbor(_)) == 3
+}
+
+type Quarter = Int where 0 <= it < 4
+
+test "however the pieces are redirected, the plan is accepted" (moves: List<(Quarter, u8)>) {
+  var game = game_with(slab)
+  game.beds[2] = settled(slab)
+  options = appraisals(game).map(piece => homes_for(game, 1, piece))
+  var plan = suggest_homes(game, 1, appraisals(game))
+  for (piece, choice) in moves {
+    home = options[piece][Int(choice) % options[piece].size]
+    redirect(edit plan, piece, home, options)
+    expect plan[piece] == home
+  }
+
+  _ = replanted(game, 1, quartered(game), plan)
+}
