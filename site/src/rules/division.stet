@@ -98,7 +98,7 @@ pub fn Division.after(self, stroke: Stroke) -> Division? {
   }
 
   if pieces.size <= @pieces.size { return none }
-  Division { whole: @whole, pieces, destroyed, cuts: @cuts + 1 }
+  Division { whole: copy @whole, pieces, destroyed, cuts: @cuts + 1 }
 }
 
 spec fn loses_bud(pieces: [Piece], spot: Spot, stroke: Stroke) -> Bool {
@@ -155,7 +155,7 @@ fn lumps(crown: Crown, offset: Point, faces: [Stroke]) -> List<Piece> {
     invariant total_cells(pieces) + rest.cells.size == crown.cells.size
     invariant is_part_of(rest, crown) and every it in pieces { is_part_of(it.crown, crown) }
 
-    spots = rest.cells.keys()
+    spots = rest.spots()
     (lump, others) = rest.split(Set.of(patch_around(spots[0], Set.of(spots))))
     pieces.push(Piece { crown: lump, offset, faces })
     rest = others

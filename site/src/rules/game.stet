@@ -2,17 +2,26 @@
 import json { Json }
 import random
 import ./plant { Plant }
-import ./village { Neighbor }
+import ./village { Neighbor, smith }
 
 pub const first_year = 1987
 pub const bed_count = 3
+pub const stalks_per_pie = 12
 
 pub type Bed = Int where 0 <= it < bed_count
 
 // `giver` is none if the plant came from you.
 pub data Garden { plant: Plant, giver: Neighbor?, since: Int }
 
-pub type Event = inherited | divided(pieces: Int, buds_lost: Int) | gave(to: Neighbor)
+pub type Event =
+  | inherited
+  | divided(pieces: Int, buds_lost: Int)
+  | gave(to: Neighbor)
+  | passed_on(from: Neighbor, to: Neighbor)
+  | gave_back(from: Neighbor)
+  | baked(who: Neighbor)
+  | died_at_home(bed: Bed)
+  | died_away(owner: Neighbor)
 
 pub data Entry { year: Int, event: Event }
 
@@ -22,6 +31,14 @@ pub data Game {
   beds: Map<Bed, Plant>,
   gardens: Map<Neighbor, Garden> = Map(),
   wanting_plants: List<Neighbor> = [],
+  wanting_pies: List<Neighbor> = [],
+  // Those who've had a pie, and will pass a plant on when theirs is large enough.
+  keen: List<Neighbor> = [],
+  // Last summer's stalks, which don't keep past the next picking.
+  stalks: Size = 0,
+  has_ground_spade: Bool = false,
+  // The year when the last bare garden got its plant.
+  finished_in: Int? = none,
   diary: List<Entry> = [],
 }
 
@@ -29,7 +46,14 @@ pub Game is Json
 
 pub fn Game.new(seed: Int) -> Game {
   var rng = random.new(seed)
-  var game = Game { seed, beds: Map(), wanting_plants: [:okafor, :wren, :lindqvist] }
+  var game = Game {
+    seed,
+    beds: Map(),
+    wanting_plants: [:okafor, :wren, :lindqvist],
+    wanting_pies: [:okafor],
+    stalks: stalks_per_pie,
+  }
+
   game.beds[1] = Plant.heirloom(edit rng)
   game.note(:inherited)
   game
@@ -43,5 +67,40 @@ pub fn Game.can_lift(self, bed: Bed) -> Bool { @beds.get(bed) is some(plant) and
 pub fn Game.give(edit self, plant: Plant, to: Neighbor, giver: Neighbor? = none) {
   @gardens[to] = Garden { plant, giver, since: @year }
   @wanting_plants.retain(neighbor => neighbor != to)
-  @note(:gave(to))
+  @note(if giver is some(from) { :passed_on(from, to) } else { :gave(to) })
+  if @finished_in is none and @gardens.size == Neighbor.all.size { @finished_in = @year }
+}
+
+pub fn Game.cuts_allowed(self) -> Int {
+  if @has_ground_spade { 4 } else { 3 }
+}
+
+pub fn Game.bare_gardens(self) -> List<Neighbor> {
+  Neighbor.all.filter(neighbor => not @gardens.has(neighbor))
+}
+
+pub fn Game.has_died_out(self) -> Bool { @beds.is_empty() and @gardens.is_empty() }
+
+pub fn Game.expected_stalks(self) -> Size { @beds.values().sum(plant => plant.stalks()) }
+
+// Returns false if they haven't asked for a pie, or there are too few stalks.
+pub fn Game.bake_for(edit self, neighbor: Neighbor) -> Bool {
+  claim result == (old @wanting_pies.has(neighbor) and old @stalks >= stalks_per_pie)
+  claim if result {
+    @stalks == old @stalks - stalks_per_pie and not @wanting_pies.has(neighbor)
+  }
+
+  claim if not result { identical(self, old self) }
+
+  if not @wanting_pies.has(neighbor) or @stalks < stalks_per_pie { return false }
+  @stalks -= stalks_per_pie
+  @wanting_pies.retain(other => other != neighbor)
+  if neighbor == smith and not @has_ground_spade {
+    @has_ground_spade = true
+  } else {
+    @keen.push(neighbor)
+  }
+
+  @note(:baked(neighbor))
+  true
 }

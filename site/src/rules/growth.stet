@@ -25,10 +25,13 @@ pub fn grown(before: Crown, edit rng: Rng) -> Crown {
   claim grew_from(result, before)
 
   var crown = copy before
-  for spot, tissue in before.cells {
+  for spot in before.spots() {
     invariant grew_from(crown, before)
 
-    crown.set_cell(spot, if catches_rot(before, spot, edit rng) { :rot } else { aged(tissue) })
+    crown.set_cell(
+      spot,
+      if catches_rot(before, spot, edit rng) { :rot } else { aged(before.cells[spot]) },
+    )
   }
 
   for spot in new_root(before, edit rng) {
@@ -58,7 +61,7 @@ fn start_rot(edit crown: Crown, edit rng: Rng) {
   claim grew_from(crown, old crown)
 
   if not rng.chance(if is_crowded(crown) { 0.9 } else { 0.15 }) { return }
-  start = rng.choice(crown.cells.keys()) else return
+  start = rng.choice(crown.spots()) else return
   crown.set_cell(start, :rot)
   for spot in start.neighbors() {
     invariant grew_from(crown, old crown)
@@ -127,7 +130,7 @@ fn renew_buds(edit crown: Crown, edit rng: Rng) {
     }
   }
 
-  var young = crown.cells.keys().filter(spot => crown.cells[spot] is :root(0..=1))
+  var young = crown.spots().filter(spot => crown.cells[spot] is :root(0..=1))
   rng.shuffle(edit young)
   var wanted = rng.between(1, 2) + Int(crown.grams() > 1500)
   for spot in young {

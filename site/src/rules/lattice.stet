@@ -16,6 +16,12 @@ pub fn Point.distance_to(self, other: Point) -> F64 { F64(@x - other.x).hypot(F6
 
 pub fn Spot.center(self) -> Point { Point { x: @column * 10, y: @row * 17 } }
 
+// A Map's own order depends on how it was built, which is different after a reload. So anything
+// that has to come out the same each time goes by this order.
+pub fn in_reading_order(spots: [Spot]) -> List<Spot> {
+  spots.sorted_by(spot => (spot.row, spot.column))
+}
+
 pub spec fn touches(a: Spot, b: Spot) -> Bool {
   (across, down) = ((a.column - b.column).abs(), (a.row - b.row).abs())
   (across == 2 and down == 0) or (across == 1 and down == 1)

@@ -32,7 +32,7 @@ fn tissue_marked(mark: u8) -> Tissue? {
 }
 
 pub fn Sketch.of(crown: Crown) -> Sketch {
-  spots = crown.cells.keys().sorted_by(spot => (spot.row, spot.column))
+  spots = crown.spots()
   left = spots.map(spot => spot.column).min() else 0
   top = spots.first()?.row else 0
   var rows = List<Text>()

@@ -1,6 +1,6 @@
 // A piece sprouts only with a living bud and enough connected healthy root.
 import ./crown { Crown, grams_per_cell }
-import ./lattice { Spot, is_complete, is_connected, patch_around }
+import ./lattice { Spot, in_reading_order, is_complete, is_connected, patch_around }
 
 pub const grams_to_sprout = 300
 
@@ -66,7 +66,9 @@ proof fn patch_is_largest(patch: [Spot], allowed: Set<Spot>, run: [Spot]) {
   pigeonhole(run, spot => spot, patch)
 }
 
-pub fn fed_buds(crown: Crown) -> List<Spot> { crown.buds.keys().filter(bud => is_fed(crown, bud)) }
+pub fn fed_buds(crown: Crown) -> List<Spot> {
+  in_reading_order(crown.buds.keys().filter(bud => is_fed(crown, bud)))
+}
 
 // The most healthy root that any one living bud can draw on.
 pub fn best_root_grams(crown: Crown) -> Int {
