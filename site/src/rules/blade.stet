@@ -2,7 +2,7 @@
 import ./lattice { Point }
 
 // A bud whose middle is this close to a cut is destroyed. Buds are drawn this size.
-pub const bud_radius = 11
+pub const bud_radius = 15
 
 // Every place inside a crown is this close to the middle of some cell.
 const cell_radius = 12

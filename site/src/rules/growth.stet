@@ -1,7 +1,7 @@
 // What one year in the ground does to a crown.
 import random { Rng }
 import ./crown { Age, Crown, Tissue }
-import ./lattice { Spot, patch_around }
+import ./lattice { Point, Spot, patch_around }
 import ./sprouting { fed_buds }
 
 pub const crowded_grams = 3000
@@ -9,8 +9,10 @@ pub const crowded_grams = 3000
 // A bed has no room for more than this.
 const fullest_grams = 4600
 
+const cells_per_knob = 16
+
 // Buds keep this far apart, so that there's room for a spade between any two.
-const bud_spacing = 62.0
+const bud_spacing = 66.0
 
 pub fn is_crowded(crown: Crown) -> Bool { crown.grams() >= crowded_grams }
 
@@ -60,7 +62,7 @@ fn catches_rot(crown: Crown, spot: Spot, edit rng: Rng) -> Bool {
 fn start_rot(edit crown: Crown, edit rng: Rng) {
   claim grew_from(crown, old crown)
 
-  if not rng.chance(if is_crowded(crown) { 0.9 } else { 0.15 }) { return }
+  if not rng.chance(if is_crowded(crown) { 0.9 } else { 0.4 }) { return }
   start = rng.choice(crown.spots()) else return
   crown.set_cell(start, :rot)
   for spot in start.neighbors() {
@@ -70,52 +72,51 @@ fn start_rot(edit crown: Crown, edit rng: Rng) {
   }
 }
 
-// New root is laid down in thin layers on the root that feeds a bud. It's thickest near the buds,
-// which is what makes a crown lumpy.
+// New root swells out in knobs, one beside each of a few buds, from the root that feeds them.
 fn new_root(crown: Crown, edit rng: Rng) -> List<Spot> {
-  buds = fed_buds(crown)
-  healthy = crown.healthy_spots()
-  var growing = Set<Spot>(), added = List<Spot>()
-  for bud in buds {
-    if healthy.has(bud) and not growing.has(bud) { growing.extend(patch_around(bud, healthy)) }
+  var buds = fed_buds(crown)
+  if buds.is_empty() { return [] }
+  rng.shuffle(edit buds)
+  middle = crown.middle()
+  var added = Set<Spot>()
+  for turn in 0..yearly_knobs(crown, buds.size) {
+    bud = buds[turn % buds.size]
+    outward = bud.center().minus(middle)
+    aim = bud.center().plus(Point {
+      x: outward.x / 5 + rng.between(-45, 45),
+      y: outward.y / 5 + rng.between(-45, 45),
+    })
+
+    add_knob(edit added, crown, bud, aim)
   }
 
-  vigors = buds.map(bud => (bud, rng.float() * 45.0))
-  layers = 4
-  for _ in 0..layers {
-    var edge = edge_of(growing, crown).map(spot => (spot, appeal(spot, growing, vigors, edit rng)))
-    edge.sort_with((a, b) => a.1 > b.1)
-    for (spot, _) in edge[..min(edge.size, yearly_cells(crown, buds.size) / layers)] {
-      growing.add(spot)
-      added.push(spot)
-    }
-  }
-
-  added
+  added.into_list()
 }
 
-fn yearly_cells(crown: Crown, buds: Int) -> Int {
+fn yearly_knobs(crown: Crown, buds: Int) -> Int {
   if crown.grams() >= fullest_grams { return 0 }
-  if is_crowded(crown) { 32 } else { min(32 + 12 * buds, 88) }
+  if is_crowded(crown) { 2 } else { min(2 + buds, 5) }
 }
 
-fn edge_of(growing: Set<Spot>, crown: Crown) -> List<Spot> {
-  var edge = Set<Spot>()
-  for spot in growing {
-    for next in spot.neighbors() {
-      if not growing.has(next) and not crown.cells.has(next) { edge.add(next) }
-    }
+// Fills in the free spots around the place on the bud's own root that's nearest to `aim`.
+fn add_knob(edit added: Set<Spot>, crown: Crown, bud: Spot, aim: Point) {
+  root = patch_around(bud, crown.healthy_spots().union(added))
+  var edge = Set.of(root.flat_map(spot => free_around(spot, crown, added)))
+  heart = nearest(edge, aim)?.center() else return
+  for _ in 0..cells_per_knob {
+    spot = nearest(edge, heart) else return
+    edge.swap_remove(spot)
+    added.add(spot)
+    edge.extend(free_around(spot, crown, added))
   }
-
-  edge.into_list()
 }
 
-// Root would sooner fill a hollow than stick out, and would sooner be near a vigorous bud.
-fn appeal(spot: Spot, growing: Set<Spot>, vigors: [(Spot, F64)], edit rng: Rng) -> F64 {
-  pull =
-    vigors.map(((bud, vigor)) => vigor - bud.center().distance_to(spot.center())).max() else 0.0
-  shelter = spot.neighbors().count(next => growing.has(next))
-  pull + 17.0 * F64(shelter) + 10.0 * rng.float()
+fn free_around(spot: Spot, crown: Crown, added: Set<Spot>) -> List<Spot> {
+  spot.neighbors().filter(next => not added.has(next) and not crown.cells.has(next))
+}
+
+fn nearest(spots: Set<Spot>, point: Point) -> Spot? {
+  spots.keys().min_by(spot => spot.center().squared_distance_to(point))
 }
 
 // Last year's dead buds drop off, buds that have lost their root die, and young root makes more.
@@ -132,7 +133,7 @@ fn renew_buds(edit crown: Crown, edit rng: Rng) {
 
   var young = crown.spots().filter(spot => crown.cells[spot] is :root(0..=1))
   rng.shuffle(edit young)
-  var wanted = rng.between(1, 2) + Int(crown.grams() > 1500)
+  var wanted = 1 + Int(rng.chance(0.6))
   for spot in young {
     if wanted > 0 and has_room_for_bud(crown, spot) {
       crown.set_bud(spot, :living)

@@ -14,6 +14,10 @@ pub fn Point.minus(self, other: Point) -> Point { Point { x: @x - other.x, y: @y
 
 pub fn Point.distance_to(self, other: Point) -> F64 { F64(@x - other.x).hypot(F64(@y - other.y)) }
 
+pub fn Point.squared_distance_to(self, other: Point) -> Int {
+  (@x - other.x).pow(2) + (@y - other.y).pow(2)
+}
+
 pub fn Spot.center(self) -> Point { Point { x: @column * 10, y: @row * 17 } }
 
 // A Map's own order depends on how it was built, which is different after a reload. So anything

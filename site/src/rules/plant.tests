@@ -14,7 +14,7 @@ fn Plant.a_year_on(self, seed: Int = 1) -> Plant {
 
 test "a piece grows only from the root that feeds a bud" {
   plant = planted("1*" + "1 ".repeat(30) + "= ".repeat(10) + "1 ".repeat(35)).a_year_on()
-  expect plant.crown.grams() == 760 + 440
+  expect plant.crown.grams() == 760 + 3 * 160
   expect plant.crown.cells.all((spot, _) => spot.row == 0 or spot.column < 70)
 }
 

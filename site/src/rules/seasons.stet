@@ -77,9 +77,7 @@ fn tend(edit game: Game, neighbor: Neighbor, edit rng: Rng) {
 }
 
 fn nearest_bare_garden(game: Game, from: Neighbor) -> Neighbor? {
-  game.bare_gardens()
-    .sorted_by(other => other.place().distance_to(from.place()).to_int_clamped())
-    .first()
+  game.bare_gardens().sorted_by(other => other.place().squared_distance_to(from.place())).first()
 }
 
 // A neighbor makes two crossing cuts, with the same spade as yours and less care. This gives the

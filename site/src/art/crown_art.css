@@ -1,0 +1,20 @@
+.supplies { position: absolute; width: 0; height: 0 }
+
+.crown path { fill-rule: evenodd; stroke-linejoin: round }
+.crown .trailing-roots { fill: #96602f; fill-rule: nonzero; stroke: #4a2a12; stroke-width: 1.2 }
+.underside { fill: #573116; stroke: #573116; stroke-width: 1 }
+.cut-face { fill: #ffd070; stroke: #ffd070; stroke-width: 4 }
+
+.flesh { filter: url(#lumpy) }
+.root { fill: var(--root) }
+.ring { fill: rgb(105 48 14 / 0.1); stroke: rgb(70 32 10 / 0.22); stroke-width: 3 }
+.wood { fill: var(--wood); stroke: #45372c; stroke-width: 3 }
+.rot { fill: var(--rot); stroke: rgb(52 48 28 / 0.75); stroke-width: 5 }
+
+.collar { fill: rgb(60 22 8 / 0.55) }
+.leaf { fill: #d9d85a; stroke: #8a3a1b; stroke-width: 0.8 }
+.bulb { fill: url(#bud); stroke: #650a22; stroke-width: 0.8 }
+.scales { fill: none; stroke: #7a0c28; stroke-width: 0.8; stroke-linecap: round; opacity: 0.7 }
+.bud-dead .leaf { display: none }
+.bud-dead .bulb { fill: #4f433b; stroke: #b5a595; scale: 0.8 }
+.bud-dead .scales { stroke: #17110e; scale: 0.8 }

@@ -1,0 +1,90 @@
+// The paths that make up the picture of a crown.
+import math { tau }
+import vectors { vec2 }
+import ../rules/blade { Stroke }
+import ../rules/crown { Crown, Tissue, oldest_root }
+import ./outline { Corner, Vec, loops_around, noise, path_of, toward, vec_of, xy }
+
+// How far below the top of a crown its bottom edge is drawn.
+pub const thickness = 13.0
+
+pub data Shapes {
+  body: Text,
+  // The root that's at least one year old, then two, and so on. These show how it has grown.
+  rings: List<Text>,
+  wood: Text,
+  rot: Text,
+  cut_faces: Text,
+  trailing_roots: Text,
+}
+
+pub fn Shapes.of(crown: Crown, faces: [Stroke]) -> Shapes {
+  edge = loops_around(Set.of(crown.spots()), faces)
+  Shapes {
+    body: path_of(edge),
+    rings: List.filled_by(oldest_root, i => region(crown, faces, it => is_older_than(it, i))),
+    wood: region(crown, faces, tissue => tissue is :wood),
+    rot: region(crown, faces, tissue => tissue is :rot),
+    cut_faces: edge.map(cut_faces).join(""),
+    trailing_roots: edge
+      .flat_map(it => it.filter_map(corner => trailing_root(crown, corner)))
+      .join(""),
+  }
+}
+
+fn is_older_than(tissue: Tissue, years: Int) -> Bool {
+  if tissue is :root(age) { age > years } else { true }
+}
+
+fn region(crown: Crown, faces: [Stroke], belongs: fn(Tissue) -> Bool) -> Text {
+  path_of(loops_around(Set.of(crown.spots().filter(spot => belongs(crown.cells[spot]))), faces))
+}
+
+// The pale wall that the spade leaves, as a strip under each stretch of cut edge.
+fn cut_faces(corners: [Corner]) -> Text {
+  var path = ""
+  for i, corner in corners {
+    next = corners[(i + 1) % corners.size]
+    if corner.is_cut and next.is_cut {
+      path.add("M{xy(corner.at)}L{xy(next.at)}v{thickness}L{xy(corner.at + vec2(0.0, thickness))}Z")
+    }
+  }
+
+  path
+}
+
+// A few places on the healthy, uncut edge trail a tapering root. These are only decoration.
+fn trailing_root(crown: Crown, corner: Corner) -> Text? {
+  (cell, salt) = (corner.cell, 10 * corner.direction)
+  if corner.is_cut or not crown.is_healthy_at(cell) or noise(cell, salt + 7) > 0.13 { return none }
+  size = noise(cell, salt + 8).powi(2)
+  var at = vec_of(cell.center()) + vec2(0.0, thickness / 2.0)
+  var angle = F64(corner.direction) * tau / 6.0
+  var left = List<Vec>(), right = List<Vec>()
+  steps = 16
+  for step in 0..=steps {
+    width = (2.0 + 10.0 * size) * (1.0 - F64(step) / F64(steps)).pow(0.8) + 0.8
+    across = toward(angle + tau / 4.0) * width
+    left.push(at + across)
+    right.push(at - across)
+    angle += (noise(cell, salt + 100 * step) - 0.5) * 0.85
+    at = at + toward(angle) * (3.2 + 3.3 * size)
+  }
+
+  "M{(left + right.reversed()).map(xy).join("L")}Z"
+}
+
+// A square part of the drawing, which is what an <svg> shows.
+pub data Frame { left: F64, top: F64, side: F64 }
+
+// The square that holds a crown with `margin` times its size, and is never under `least` across.
+pub fn Frame.around(crown: Crown, margin: F64, least: F64) -> Frame {
+  points = crown.cells.map((spot, _) => vec_of(spot.center()))
+  (xs, ys) = (points.map(point => point.x), points.map(point => point.y))
+  (low, high) =
+    (vec2(xs.min() else 0.0, ys.min() else 0.0), vec2(xs.max() else 0.0, ys.max() else 0.0))
+  side = max(least, (max(high.x - low.x, high.y - low.y) + 30.0) * margin)
+  Frame { left: (low.x + high.x - side) / 2.0, top: (low.y + high.y - side) / 2.0, side }
+}
+
+pub fn Frame.view_box(self) -> Text { "{xy(vec2(@left, @top))} {xy(vec2(@side, @side))}" }
