@@ -1,20 +1,15 @@
-import ./art/crown_art { ArtSupplies, CrownArt }
-import ./art/crown_shapes { Frame }
-import ./rules/game { Game }
+import ./art/crown_art { ArtSupplies }
+import ./state/cutting
+import ./views/bench { BenchScreen }
 
 view Page() {
-  <main class="light">
+  <div class="app light">
     <ArtSupplies/>
-    for seed in 1..=12 {
-      crown = Game(seed).beds[1].crown
-      <svg
-        width="310"
-        viewBox={Frame.around(crown, 1.3, 400.0).view_box()}
-        role="img"
-        aria-label="A crown"
-      >
-        <CrownArt crown={crown}/>
-      </svg>
+    <header><h1>"Dividing the Rhubarb"</h1></header>
+    if cutting.bench is some(bench) {
+      <BenchScreen bench={bench}/>
+    } else {
+      <button on.click={cutting.lift(1)}>"Lift the middle bed"</button>
     }
-  </main>
+  </div>
 }

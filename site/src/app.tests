@@ -1,3 +1,9 @@
-import test_tabs { css, open_tab }
+import test_tabs { open_tab }
 
-test "crowns are drawn" with test_tabs { expect open_tab("/").count(css(".crown")) == 12 }
+with test_tabs
+
+test "the first visit has a crown to lift" {
+  tab = open_tab("/")
+  tab.click("Lift the middle bed")
+  expect tab.is_visible("3 cuts left")
+}

@@ -3,6 +3,7 @@ import math { tau }
 import vectors { vec2 }
 import ../rules/blade { Stroke }
 import ../rules/crown { Crown, Tissue, oldest_root }
+import ../rules/lattice { Point }
 import ./outline { Corner, Vec, loops_around, noise, path_of, toward, vec_of, xy }
 
 // How far below the top of a crown its bottom edge is drawn.
@@ -88,3 +89,19 @@ pub fn Frame.around(crown: Crown, margin: F64, least: F64) -> Frame {
 }
 
 pub fn Frame.view_box(self) -> Text { "{xy(vec2(@left, @top))} {xy(vec2(@side, @side))}" }
+
+pub fn Frame.middle(self) -> Point { @point_at(0.5, 0.5, 1.0, 1.0) }
+
+// What's under a pixel of a box that shows the whole frame, centered.
+pub fn Frame.point_at(self, x: F64, y: F64, width: F64, height: F64) -> Point {
+  scale = @side / min(width, height)
+  Point {
+    x: (@left + @side / 2.0 + (x - width / 2.0) * scale).round().to_int_clamped(),
+    y: (@top + @side / 2.0 + (y - height / 2.0) * scale).round().to_int_clamped(),
+  }
+}
+
+pub fn Frame.nearest_inside(self, point: Point) -> Point {
+  (low, high) = (@point_at(0.0, 0.0, 1.0, 1.0), @point_at(1.0, 1.0, 1.0, 1.0))
+  Point { x: point.x.clamp(low.x, high.x), y: point.y.clamp(low.y, high.y) }
+}

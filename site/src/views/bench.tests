@@ -1,0 +1,95 @@
+import test_tabs { BrowserTab, css }
+import ../page_helpers { cut, draw, lift_slab, pixel_of, quarter }
+
+with test_tabs
+
+fn weights(tab: BrowserTab) -> List<Text> { tab.texts(css(".piece-list strong")) }
+
+fn hint_of(tab: BrowserTab) -> Text { tab.texts(css("#mat-hint"))[0] }
+
+test "two cuts make four pieces, each described and drawn" {
+  tab = lift_slab()
+  expect weights(tab) == ["1,600 g"]
+  quarter(tab)
+  expect weights(tab) == ["400 g", "400 g", "400 g", "400 g"]
+  expect tab.texts(css(".piece-list small"))
+    == ["2 buds · 20 g rot", "0 buds", "1 bud", "1 bud · 10 g wood"]
+  expect tab.texts(css(".verdict")) == ["No living bud"]
+  expect tab.texts(css(".tag.sprouts")) == ["A", "C", "D"]
+  expect tab.count(css(".piece")) == 4 and tab.count(css(".bud-living")) == 4
+  expect tab.is_visible("1 cut left")
+}
+
+test "a bud on the line is marked while aiming, and destroyed by the cut" {
+  tab = lift_slab()
+  draw(tab, 35.0, -50.0, 35.0, 200.0)
+  expect tab.count(css(".doomed")) == 1 and weights(tab) == ["1,400 g", "200 g"]
+  expect tab.count(css(".piece")) == 1 and tab.is_visible("3 cuts left")
+  tab.pointer_up()
+  expect tab.count(css(".scar")) == 1 and tab.count(css(".bud-living")) == 3
+  expect tab.texts(css(".tally"))
+    == ["Together they weigh 1,600 g, of the 1,600 g you lifted. Living buds: 3 kept, 1 destroyed."]
+}
+
+test "a piece that's short of root says by how much" {
+  tab = lift_slab()
+  cut(tab, 235.0, -50.0, 235.0, 200.0)
+  cut(tab, 400.0, 93.0, 275.0, 93.0)
+  expect tab.texts(css(".verdict")) == ["No living bud", "Needs 80 g more root"]
+}
+
+test "a click or a miss costs no cut" {
+  tab = lift_slab()
+  cut(tab, 155.0, 70.0, 157.0, 72.0)
+  expect hint_of(tab) == "Hold and drag, to draw a longer line."
+  cut(tab, 0.0, -80.0, 300.0, -60.0)
+  expect hint_of(tab) == "That line didn't part anything, so it cost no cut."
+  expect tab.is_visible("3 cuts left") and tab.is_disabled("Undo cut")
+}
+
+test "a fourth cut is refused until one is undone" {
+  tab = lift_slab()
+  quarter(tab)
+  cut(tab, 90.0, -60.0, 90.0, 30.0)
+  cut(tab, 200.0, -60.0, 200.0, 30.0)
+  expect weights(tab).size == 5 and tab.is_visible("0 cuts left")
+  expect hint_of(tab) == "That's all your cuts. Undo one to try another line."
+  tab.click("Undo cut")
+  expect weights(tab).size == 4
+  cut(tab, 200.0, -60.0, 200.0, 30.0)
+  expect weights(tab).size == 5
+}
+
+test "Escape drops the line, and letting go then does nothing" {
+  tab = lift_slab()
+  draw(tab, 155.0, -50.0, 155.0, 200.0)
+  tab.press("escape")
+  tab.pointer_up()
+  expect weights(tab) == ["1,600 g"] and tab.count(css(".stroke")) == 0
+}
+
+test "a second finger is ignored, and an interrupted touch cuts nothing" {
+  tab = lift_slab()
+  (top, bottom) = (pixel_of(tab, 155.0, -50.0), pixel_of(tab, 155.0, 200.0))
+  tab.finger_down(css("#mat"), top.0, top.1)
+  tab.finger_move(css("#mat"), bottom.0, bottom.1)
+  tab.finger_down(css("#mat"), 20.0, 20.0, finger: 2)
+  tab.finger_move(css("#mat"), 40.0, 90.0, finger: 2)
+  expect weights(tab) == ["800 g", "800 g"]
+  tab.cancel_touch()
+  expect weights(tab) == ["1,600 g"] and tab.is_visible("3 cuts left")
+}
+
+test "a cut can be made with the keys alone" {
+  tab = lift_slab()
+  for key in ["up", "up", "enter", "down", "down", "down", "enter"] { tab.press(key) }
+  expect weights(tab) == ["800 g", "800 g"] and tab.is_visible("2 cuts left")
+}
+
+test "a crown that's put back is whole when it's lifted again" {
+  tab = lift_slab()
+  quarter(tab)
+  tab.click("Put it back")
+  tab.click("Lift the middle bed")
+  expect weights(tab) == ["1,600 g"] and tab.is_disabled("Undo cut")
+}

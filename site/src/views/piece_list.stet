@@ -1,0 +1,37 @@
+// What each piece has in it, and how the pieces add up.
+import ../state/cutting { Bench }
+import ./words { contents, piece_letter, weight, why_it_wont_sprout }
+
+pub view PieceList(bench: Bench) {
+  <section aria-labelledby="pieces-title">
+    <h2 id="pieces-title">
+      if bench.division.cuts == 0 { "The crown" } else { "The pieces" }
+    </h2>
+    <ul class="piece-list">
+      for i, piece in bench.appraisals key i {
+        <li class.sprouts={piece.sprouts}>
+          <b class="letter">{piece_letter(i)}</b>
+          <div><strong>{weight(piece.grams)}</strong>" "<small>{contents(piece)}</small></div>
+          if not piece.sprouts { <span class="verdict">{why_it_wont_sprout(piece)}</span> }
+        </li>
+      }
+    </ul>
+    if bench.division.cuts > 0 { <Tally bench={bench}/> }
+  </section>
+}
+
+view Tally(bench: Bench) {
+  division = bench.division
+  kept = division.pieces.sum(piece => piece.crown.living_buds())
+  lost = division.destroyed.count(spot => division.whole.buds[spot] is :living)
+
+  <div class="shares" aria-hidden="true">
+    for i, piece in bench.appraisals key i {
+      <span class.sprouts={piece.sprouts} style.flex-grow="{piece.grams}"></span>
+    }
+  </div>
+  <p class="tally">
+    "Together they weigh {weight(bench.appraisals.sum(piece => piece.grams))}, of the {weight(division.whole.grams())} you lifted. "
+    <span>"Living buds: {kept} kept, {lost} destroyed."</span>
+  </p>
+}
