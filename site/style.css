@@ -18,9 +18,11 @@
   --settle: cubic-bezier(0.2, 1.3, 0.4, 1);
 }
 
-body, .app { color: var(--ink); background: var(--paper) }
+html, body, .app { color: var(--ink); background: var(--paper) }
 h1, h2, h3 { font-family: var(--font-heading); letter-spacing: 0 }
 h2 { margin: 0 0 0.5rem; font-size: 1.3rem }
+
+button:not(.primary, .ghost), select { background-color: var(--sheet); border-color: #d6c8a8 }
 
 .app { max-width: 88rem; margin: 0 auto; padding: 0 clamp(0.6rem, 2vw, 1.75rem) 1.5rem }
 

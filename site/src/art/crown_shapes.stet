@@ -88,6 +88,11 @@ pub fn Frame.around(crown: Crown, margin: F64, least: F64) -> Frame {
   Frame { left: (low.x + high.x - side) / 2.0, top: (low.y + high.y - side) / 2.0, side }
 }
 
+// The same square, moved so that the crown is at the top of it.
+pub fn Frame.hung_from_top_of(self, crown: Crown) -> Frame {
+  Frame { ..self, top: F64(crown.spots().first()?.center().y else 0) - 20.0 }
+}
+
 pub fn Frame.view_box(self) -> Text { "{xy(vec2(@left, @top))} {xy(vec2(@side, @side))}" }
 
 pub fn Frame.middle(self) -> Point { @point_at(0.5, 0.5, 1.0, 1.0) }

@@ -1,8 +1,11 @@
 // How the page puts things.
+import ../rules/game { Bed }
 import ../rules/sprouting { grams_to_sprout }
 import ../rules/wishes { Appraisal }
 
 pub fn weight(grams: Int) -> Text { "{grams.with_commas()} g" }
+
+pub fn bed_name(bed: Bed) -> Str { ["left bed", "middle bed", "right bed"][bed] }
 
 pub fn piece_letter(index: Size) -> Text {
   letter = "{Char(u8(65 + index % 26))}"

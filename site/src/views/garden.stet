@@ -1,0 +1,43 @@
+// The main screen, where the years go by.
+import icons { Icon }
+import ../rules/game { Game }
+import ../state/play
+import ./beds { Beds }
+
+pub view GardenScreen() {
+  game = play.game
+
+  <main class="garden">
+    <section class="yours" aria-label="Your garden">
+      <div class="next-step">
+        <p id="advice" role="status">{advice(game)}</p>
+        <button
+          id="next-year"
+          class.primary={not has_crowded_bed(game)}
+          on.click={play.pass_year()}
+        >
+          "On to {game.year + 1}"<Icon name={icons.arrow_right}/>
+        </button>
+      </div>
+      <Beds/>
+    </section>
+  </main>
+}
+
+fn has_crowded_bed(game: Game) -> Bool {
+  game.beds.any((bed, plant) => plant.is_crowded() and game.can_lift(bed))
+}
+
+fn advice(game: Game) -> Str {
+  if game.beds.any((_, plant) => plant.generation == 0) {
+    "Gran's old rhubarb is yours now, and it's badly crowded. Lift it, cut it up, and share it until it grows in every garden in the village."
+  } else if has_crowded_bed(game) {
+    "A crowded crown gives half the stalks, and rot gets into it. It's time to divide."
+  } else if game.beds.is_empty() {
+    "Your beds are bare. A neighbor will bring you a piece when theirs is large enough."
+  } else if game.beds.all((_, plant) => plant.age == 0) {
+    "Each piece will grow on from the shape that you cut. Give it a few years."
+  } else {
+    "Your rhubarb is filling out. You can lift a crown now, but a larger one makes more plants."
+  }
+}

@@ -1,0 +1,23 @@
+import test_tabs { css }
+import ../page_helpers { open_game }
+import ../rules/helpers { game_with, slab }
+
+with test_tabs
+
+test "a bed shows its crown, its buds and the stalks that it will give" {
+  tab = open_game(game_with(slab))
+  expect tab.texts(css(".bed h3")) == ["Bare soil", "Growing, 1,600 g", "Bare soil"]
+  expect tab.has_text(css(".beds"), "4 buds · 10 g wood · 20 g rot")
+  expect tab.has_text(css(".beds"), "8 stalks to come")
+  expect tab.count(css(".bed .stalk")) == 8 and tab.count(css(".bed .bud-living")) == 4
+}
+
+test "a year brings growth and the stalks that were promised, and is saved" {
+  tab = open_game(game_with(slab))
+  tab.click("On to 1988")
+  tab.reload()
+  expect tab.texts(css("header dd")) == ["1988", "0 of 15", "8"]
+  expect tab.is_visible("Growing, 2,400 g")
+  tab.click("On to 1989")
+  expect tab.is_visible("Crowded, 3,200 g") and tab.has_text(css("#advice"), "crowded")
+}
