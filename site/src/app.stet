@@ -1,3 +1,5 @@
+import widgets/dialog
+import widgets/toasts
 import ./art/crown_art { ArtSupplies }
 import ./state/cutting
 import ./views/bench { BenchScreen }
@@ -13,5 +15,7 @@ view Page() {
     } else {
       <GardenScreen/>
     }
+    <dialog.ConfirmDialog/>
+    <toasts.ToastList/>
   </div>
 }

@@ -1,10 +1,12 @@
 // The crown that's lifted, if there is one. Nothing here is saved until its pieces are planted.
 import extra/undo
+import widgets/dialog
+import widgets/toasts
 import ../rules/blade { Stroke }
 import ../rules/division { Division }
 import ../rules/game { Bed }
 import ../rules/lattice { Point }
-import ../rules/replanting { Home, suggest_homes }
+import ../rules/replanting { Home, homes_for, leaves_you_a_plant, redirect, suggest_homes }
 import ../rules/wishes { Appraisal }
 import ./play
 
@@ -53,6 +55,13 @@ pub fn put_back() {
   @history.clear()
 }
 
+// Another tab has played on, so this crown may no longer be there to cut.
+pub fn abandon() {
+  if @bench is none { return }
+  put_back()
+  toasts.show("The garden changed in another tab, so the crown was put back.")
+}
+
 pub fn start_stroke(at: Point) {
   if @cuts_left == 0 {
     @slip = :no_cuts_left
@@ -83,4 +92,46 @@ pub fn finish_stroke() {
 pub fn undo_cut() {
   (@stroke, @slip) = (none, none)
   if edit @bench is some(now) { @history.undo(edit now) }
+}
+
+pub fn Bench.options(self) -> List<List<Home>> {
+  @appraisals.map(piece => homes_for(play.game, @bed, piece))
+}
+
+pub fn send_piece(piece: Size, home: Home) {
+  options = @bench?.options() else return
+  if edit @bench is some(now) { redirect(edit now.plan, piece, home, options) }
+}
+
+pub action plant_pieces() {
+  skip if running
+
+  done = copy (@bench else return)
+  if not leaves_you_a_plant(play.game, done.plan) {
+    is_sure = await confirm_keeping_none(done.plan)
+    if not is_sure or @bench is none { return }
+  }
+
+  put_back()
+  play.replant(done.bed, done.division, done.plan) catch _ {
+    toasts.show("The garden changed in another tab, so nothing was planted.", kind: :error)
+  }
+
+  Window.focus("next-year")
+}
+
+fn confirm_keeping_none(plan: [Home]) -> Bool {
+  is_the_last = play.game.gardens.is_empty() and plan.all(home => home is :compost)
+  detail = if is_the_last {
+    "It grows nowhere else, so this will be the end of Gran's rhubarb."
+  } else {
+    "You'll have no rhubarb until a neighbor can spare you a piece."
+  }
+
+  await dialog.confirm(
+    "Keep none for yourself?",
+    detail: detail,
+    accept: "Keep none",
+    is_destructive: true,
+  )
 }

@@ -1,4 +1,4 @@
-.bench { display: grid; grid-template-columns: minmax(0, 1fr) 25rem; gap: 1.5rem; align-items: start }
+.bench { display: grid; grid-template-columns: minmax(0, 1fr) 26rem; gap: 1.5rem; align-items: start }
 aside { display: grid; gap: 1.1rem }
 
 .table {

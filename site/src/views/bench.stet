@@ -5,6 +5,7 @@ import ../state/cutting { Bench }
 import ../state/play
 import ./mat { Mat }
 import ./piece_list { PieceList }
+import ./requests { WishList }
 
 pub view BenchScreen(bench: Bench) {
   <main class="bench">
@@ -28,7 +29,11 @@ pub view BenchScreen(bench: Bench) {
       <Legend/>
     </section>
     <aside>
+      <WishList bench={cutting.preview else bench}/>
       <PieceList bench={cutting.preview else bench}/>
+      <button class="primary" disabled={bench.division.cuts == 0} on.click={cutting.plant_pieces()}>
+        <Icon name={icons.sprout}/>"Plant the pieces"
+      </button>
     </aside>
   </main>
 }

@@ -3,6 +3,7 @@ import icons { Icon }
 import ../rules/game { Game }
 import ../state/play
 import ./beds { Beds }
+import ./requests { Requests }
 
 pub view GardenScreen() {
   game = play.game
@@ -20,6 +21,7 @@ pub view GardenScreen() {
         </button>
       </div>
       <Beds/>
+      <Requests/>
     </section>
   </main>
 }

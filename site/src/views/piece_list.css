@@ -21,3 +21,6 @@ small { display: block; font-size: 0.8rem; color: var(--muted-foreground) }
 .shares .sprouts { background: var(--leaf) }
 .tally { margin: 0.4rem 0 0; font-size: 0.82rem; color: var(--muted-foreground) }
 .tally span { display: inline-block }
+
+select { width: 9.3rem; font-size: 0.85rem }
+.is-gift { color: var(--rhubarb); font-weight: 600 }

@@ -1,8 +1,11 @@
 // What each piece has in it, and how the pieces add up.
+import ../rules/replanting { Home }
 import ../state/cutting { Bench }
-import ./words { contents, piece_letter, weight, why_it_wont_sprout }
+import ./words { contents, home_name, piece_letter, weight, why_it_wont_sprout }
 
 pub view PieceList(bench: Bench) {
+  options = bench.options()
+
   <section aria-labelledby="pieces-title">
     <h2 id="pieces-title">
       if bench.division.cuts == 0 { "The crown" } else { "The pieces" }
@@ -12,12 +15,33 @@ pub view PieceList(bench: Bench) {
         <li class.sprouts={piece.sprouts}>
           <b class="letter">{piece_letter(i)}</b>
           <div><strong>{weight(piece.grams)}</strong>" "<small>{contents(piece)}</small></div>
-          if not piece.sprouts { <span class="verdict">{why_it_wont_sprout(piece)}</span> }
+          if not piece.sprouts {
+            <span class="verdict">{why_it_wont_sprout(piece)}</span>
+          } else if bench.division.cuts > 0 {
+            <HomeChoice piece={i} home={bench.plan[i]} options={options[i]}/>
+          }
         </li>
       }
     </ul>
     if bench.division.cuts > 0 { <Tally bench={bench}/> }
   </section>
+}
+
+view HomeChoice(piece: Size, home: Home, options: [Home]) {
+  <select
+    aria-label="Home for piece {piece_letter(piece)}"
+    class.is-gift={home is :neighbor(_)}
+    value={home_name(home)}
+    on.change={
+      if options.first_where(it => home_name(it) == value) is some(chosen) {
+        cutting.send_piece(piece, chosen)
+      }
+    }
+  >
+    for i, option in options key i {
+      <option value={home_name(option)}>{home_name(option)}</option>
+    }
+  </select>
 }
 
 view Tally(bench: Bench) {

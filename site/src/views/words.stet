@@ -1,7 +1,8 @@
 // How the page puts things.
 import ../rules/game { Bed }
+import ../rules/replanting { Home }
 import ../rules/sprouting { grams_to_sprout }
-import ../rules/wishes { Appraisal }
+import ../rules/wishes { Appraisal, Need, Wish }
 
 pub fn weight(grams: Int) -> Text { "{grams.with_commas()} g" }
 
@@ -25,4 +26,30 @@ pub fn contents(piece: Appraisal) -> Text {
 pub fn why_it_wont_sprout(piece: Appraisal) -> Text {
   if piece.living_buds == 0 { return "No living bud" }
   "Needs {weight(grams_to_sprout - piece.root_grams)} more root"
+}
+
+fn need_words(need: Need) -> Text {
+  match need {
+    :buds(at_least) => "{at_least}+ buds"
+    :one_bud => "just 1 living bud"
+    :heavier(grams) => "{weight(grams)} or more"
+    :lighter(grams) => "{weight(grams)} or less"
+    :no_rot => "no rot"
+    :no_wood => "no wood"
+  }
+}
+
+pub fn wish_words(wish: Wish) -> Text {
+  if wish.needs().is_empty() { return "Any piece that will sprout" }
+  capitalized(wish.needs().map(need_words).join(", "))
+}
+
+fn capitalized(words: Str) -> Text { words[..1].upper_ascii() + words[1..] }
+
+pub fn home_name(home: Home) -> Text {
+  match home {
+    :bed(bed) => "Your {bed_name(bed)}"
+    :neighbor(neighbor) => neighbor.title
+    :compost => "Compost"
+  }
 }

@@ -1,0 +1,72 @@
+import test_tabs { BrowserTab, css, open_tab }
+import ../page_helpers { cut, lift_slab, quarter }
+
+with test_tabs
+
+fn homes(tab: BrowserTab) -> List<Text> {
+  ["A", "C", "D"].map(letter => tab.value("Home for piece {letter}"))
+}
+
+fn quartered_slab() -> BrowserTab {
+  tab = lift_slab()
+  quarter(tab)
+  tab
+}
+
+test "there's nothing to plant before the first cut" {
+  tab = lift_slab()
+  expect tab.is_disabled("Plant the pieces") and tab.count(css(".is-met")) == 0
+  expect tab.texts(css(".wishes span")) == ["Any piece that will sprout", "500 g or less", "No rot"]
+}
+
+test "pieces go where the list says, and the garden shows it after a reload" {
+  tab = quartered_slab()
+  tab.type("Home for piece A", "Your right bed")
+  tab.type("Home for piece C", "Dr Lindqvist")
+  tab.type("Home for piece D", "Wren")
+  expect tab.texts(css(".is-met strong")) == ["Wren", "Dr Lindqvist"]
+  expect tab.texts(css(".is-met b")) == ["Gets D", "Gets C"]
+  tab.click("Plant the pieces")
+  expect tab.is_focused("On to 1988")
+  tab.reload()
+  expect tab.texts(css(".bed h3")) == ["Bare soil", "Bare soil", "Settling in, 400 g"]
+  expect tab.texts(css("header dd")) == ["1987", "2 of 15", "12"]
+  expect tab.texts(css(".plant-note h3")) == ["Mrs Okafor"]
+  expect not tab.is_visible("Lift the right bed")
+  tab.click("On to 1988")
+  expect tab.is_visible("Lift the right bed")
+}
+
+test "a piece is offered only to those that it suits" {
+  tab = quartered_slab()
+  expect tab.texts(css(".piece-list li:first-child option"))
+    == ["Mrs Okafor", "Wren", "Your middle bed", "Your left bed", "Your right bed", "Compost"]
+}
+
+test "sending a piece to a home that's taken swaps the two" {
+  tab = quartered_slab()
+  expect homes(tab) == ["Your middle bed", "Mrs Okafor", "Wren"]
+  tab.type("Home for piece A", "Wren")
+  expect homes(tab) == ["Wren", "Mrs Okafor", "Your middle bed"]
+}
+
+test "keeping nothing for yourself has to be confirmed" {
+  tab = quartered_slab()
+  tab.type("Home for piece A", "Compost")
+  tab.click("Plant the pieces")
+  tab.click("Cancel")
+  expect homes(tab) == ["Compost", "Mrs Okafor", "Wren"]
+  tab.click("Plant the pieces")
+  tab.click("Keep none")
+  expect tab.has_text(css("#advice"), "Your beds are bare")
+}
+
+test "a crown can't be divided in two tabs at once" {
+  first = quartered_slab()
+  second = open_tab("/")
+  second.click("Lift the middle bed")
+  cut(second, 155.0, -50.0, 155.0, 200.0)
+  first.click("Plant the pieces")
+  expect second.is_visible("The garden changed in another tab, so the crown was put back.")
+  expect second.texts(css(".bed h3")) == ["Bare soil", "Settling in, 400 g", "Bare soil"]
+}

@@ -1,0 +1,49 @@
+// What the neighbors are asking for.
+import icons { Icon }
+import ../rules/village { Neighbor }
+import ../state/cutting { Bench }
+import ../state/play
+import ./voices { plea }
+import ./words { piece_letter, wish_words }
+
+pub view Requests() {
+  game = play.game
+
+  <section aria-labelledby="requests-title">
+    <h2 id="requests-title">"Over the fence"</h2>
+    <ul class="notes">
+      for neighbor in game.wanting_plants {
+        <li class="plant-note">
+          <h3><Icon name={icons.sprout}/>{neighbor.title}</h3>
+          <q>{plea(neighbor)}</q>
+          <p class="terms">{wish_words(neighbor.wish)}</p>
+        </li>
+      }
+    </ul>
+    if game.wanting_plants.is_empty() {
+      <p class="muted">"Nobody else is asking for a plant this spring."</p>
+    }
+  </section>
+}
+
+// The same wishes, beside the bench, each with the piece that will answer it.
+pub view WishList(bench: Bench) {
+  if play.game.wanting_plants.is_empty() { return }
+  <section aria-labelledby="wishes-title">
+    <h2 id="wishes-title">"Who wants a piece"</h2>
+    <ul class="wishes">
+      for neighbor in play.game.wanting_plants { <WishRow neighbor={neighbor} bench={bench}/> }
+    </ul>
+  </section>
+}
+
+view WishRow(neighbor: Neighbor, bench: Bench) {
+  piece = if bench.division.cuts > 0 { bench.plan.find(:neighbor(neighbor)) } else { none }
+
+  <li class.is-met={piece is not none}>
+    <Icon name={if piece is none { icons.circle_dashed } else { icons.circle_check }}/>
+    <strong>{neighbor.title}</strong>
+    <span>{wish_words(neighbor.wish)}</span>
+    if piece is some(index) { <b>"Gets {piece_letter(index)}"</b> }
+  </li>
+}
