@@ -83,6 +83,10 @@ pub fn Game.has_died_out(self) -> Bool { @beds.is_empty() and @gardens.is_empty(
 
 pub fn Game.expected_stalks(self) -> Size { @beds.values().sum(plant => plant.stalks()) }
 
+pub fn Game.would_grind_spade(self, neighbor: Neighbor) -> Bool {
+  neighbor == smith and not @has_ground_spade
+}
+
 // Returns false if they haven't asked for a pie, or there are too few stalks.
 pub fn Game.bake_for(edit self, neighbor: Neighbor) -> Bool {
   claim result == (old @wanting_pies.has(neighbor) and old @stalks >= stalks_per_pie)
@@ -95,11 +99,7 @@ pub fn Game.bake_for(edit self, neighbor: Neighbor) -> Bool {
   if not @wanting_pies.has(neighbor) or @stalks < stalks_per_pie { return false }
   @stalks -= stalks_per_pie
   @wanting_pies.retain(other => other != neighbor)
-  if neighbor == smith and not @has_ground_spade {
-    @has_ground_spade = true
-  } else {
-    @keen.push(neighbor)
-  }
+  if @would_grind_spade(neighbor) { @has_ground_spade = true } else { @keen.push(neighbor) }
 
   @note(:baked(neighbor))
   true

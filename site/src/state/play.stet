@@ -4,6 +4,7 @@ import ../rules/division { Division }
 import ../rules/game { Bed, Game }
 import ../rules/replanting { Home, replanted }
 import ../rules/seasons
+import ../rules/village { Neighbor }
 import ./cutting
 
 // Everyone's first game starts from the same clump.
@@ -18,3 +19,5 @@ pub fn pass_year() { @saved.change(it => seasons.pass_year(edit it)) }
 pub fn replant(bed: Bed, division: Division, plan: [Home]) {
   @saved.change(it => it = replanted(it, bed, division, plan))
 }
+
+pub fn bake_for(neighbor: Neighbor) -> Bool { @saved.change(it => it.bake_for(neighbor)) }

@@ -20,3 +20,7 @@ q { font: italic 0.95rem/1.25 var(--font-heading) }
 .wishes span { flex: 1; font-size: 0.82rem; color: var(--muted-foreground) }
 .wishes b { white-space: nowrap }
 .is-met { color: var(--leaf) }
+
+.notes .pie-note { background: #fdeeea }
+.pie-note h3 { color: var(--rhubarb) }
+.pie-note .terms { margin-bottom: 0.25rem; font-weight: 400; color: var(--muted-foreground) }
