@@ -17,11 +17,11 @@ pub table Neighbor | title: Str     | x: Int | y: Int | wish: Wish {
   sal              | "Sal"          | 440    | 425    | :clean_pair
   finch            | "Old Mr Finch" | 95     | 130    | :lone_bud
   priya            | "Priya"        | 435    | 245    | :neat
-  novak            | "Jan Novak"    | 490    | 555    | :big_pair
+  novak            | "Jan Novak"    | 478    | 555    | :big_pair
   hale             | "Major Hale"   | 425    | 85     | :showpiece
-  ines             | "Ines"         | 660    | 385    | :potted
+  ines             | "Ines"         | 682    | 378    | :potted
   moss             | "Mr Moss"      | 668    | 232    | :young
-  tanaka           | "Ms Tanaka"    | 715    | 530    | :clean_pair
+  tanaka           | "Ms Tanaka"    | 705    | 518    | :clean_pair
   gwen             | "Gwen"         | 715    | 85     | :showpiece
 }
 

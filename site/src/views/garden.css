@@ -1,8 +1,12 @@
-.garden { display: grid; grid-template-columns: minmax(0, 1fr) minmax(0, 1fr); gap: 1.5rem; align-items: start }
+.garden { display: grid; grid-template-columns: minmax(0, 1fr) minmax(0, 1fr); gap: 0.7rem 1.5rem; align-items: start }
+.requests { grid-column: 1 / -1 }
 .yours { display: grid; gap: 0.8rem }
 
 .next-step { display: flex; align-items: center; justify-content: space-between; gap: 1rem; min-height: 3rem }
 .next-step p { margin: 0; font: italic 1.05rem/1.3 var(--font-heading) }
 .next-step button { flex: none }
 
-@media (max-width: 56rem) { .garden { grid-template-columns: minmax(0, 1fr) } }
+@media (max-width: 56rem) {
+  .garden { grid-template-columns: minmax(0, 1fr); gap: 1.2rem }
+  .village { order: 1 }
+}

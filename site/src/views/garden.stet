@@ -4,6 +4,7 @@ import ../rules/game { Game }
 import ../state/play
 import ./beds { Beds }
 import ./requests { Requests }
+import ./village_map { VillageMap }
 
 pub view GardenScreen() {
   game = play.game
@@ -21,8 +22,9 @@ pub view GardenScreen() {
         </button>
       </div>
       <Beds/>
-      <Requests/>
     </section>
+    <div class="village"><VillageMap/></div>
+    <div class="requests"><Requests/></div>
   </main>
 }
 

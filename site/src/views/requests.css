@@ -1,7 +1,7 @@
 ul { margin: 0; padding: 0; list-style: none }
 li { margin: 0 }
 
-.notes { display: grid; grid-template-columns: repeat(auto-fill, minmax(10.5rem, 1fr)); gap: 0.6rem }
+.notes { display: grid; grid-template-columns: repeat(auto-fill, minmax(max(10rem, 19%), 1fr)); gap: 0.6rem }
 .notes li {
   display: flex;
   flex-direction: column;

@@ -1,0 +1,50 @@
+// A look over one neighbor's fence.
+import widgets/dialog
+import ../art/crown_art { CrownArt }
+import ../art/crown_shapes { Frame }
+import ../rules/game { Garden }
+import ../rules/seasons { grams_to_share }
+import ../rules/village { Neighbor }
+import ../rules/wishes { Appraisal }
+import ../state/play
+import ./voices { plea }
+import ./words { contents, weight, wish_words }
+
+pub view Visit(neighbor: Neighbor, on.close) {
+  game = play.game
+
+  <dialog.Dialog aria-label={neighbor.title} on.close={on.close()}>
+    <div class="visit">
+      <h2>{neighbor.title}</h2>
+      <p class="muted">"{neighbor.meters_from_cottage().with_commas()} m from Gran's cottage"</p>
+      if game.gardens.get(neighbor) is some(garden) {
+        <TheirPlant garden={garden}/>
+      } else {
+        <q>{plea(neighbor)}</q>
+        <p>
+          if game.wanting_plants.has(neighbor) { "Asking now: " } else { "Will ask one day: " }
+          <strong>{wish_words(neighbor.wish)}</strong>
+        </p>
+      }
+      if game.keen.has(neighbor) and not game.bare_gardens().is_empty() {
+        <p>
+          "Has had your pie, and will pass a piece on from a crown of {weight(grams_to_share)}."
+        </p>
+      }
+      <button on.click={on.close()}>"Close"</button>
+    </div>
+  </dialog.Dialog>
+}
+
+view TheirPlant(garden: Garden) {
+  crown = garden.plant.crown
+
+  <svg viewBox={Frame.around(crown, 1.3, 400.0).view_box()} role="img" aria-label="Their crown">
+    <CrownArt crown={crown}/>
+  </svg>
+  <p><strong>{weight(crown.grams())}</strong>" · {contents(Appraisal.of(crown))}"</p>
+  <p>
+    if garden.giver is some(giver) { "{giver.title} gave it" } else { "You gave it" }
+    " in {garden.since}. It's {garden.plant.generation.with_noun("division", "divisions")} away from Gran's clump."
+  </p>
+}
