@@ -1,9 +1,79 @@
-import test_tabs { open_tab }
+import test_tabs { css, open_tab }
+import ./page_helpers { cut, lift_slab, open_game }
+import ./rules/game { Game }
+import ./rules/helpers { game_with, settled, slab }
+import ./rules/village { Neighbor }
 
 with test_tabs
 
-test "the first visit has a crown to lift" {
+test "the first visit has a crown to lift, and notes on what to do" {
   tab = open_tab("/")
+  tab.click("How to play")
+  expect tab.has_text(css("dialog"), "joined to 300 g of healthy root")
+  tab.click("Back to the garden")
   tab.click("Lift the middle bed")
   expect tab.is_visible("3 cuts left")
+}
+
+test "the diary tells of a division" {
+  tab = lift_slab()
+  cut(tab, 35.0, -50.0, 35.0, 200.0)
+  tab.click("Plant the pieces")
+  expect tab.has_text(css(".diary"), "You cut a crown into 2 pieces, and lost 1 bud.")
+}
+
+test "what the neighbors do is announced, and written down" {
+  var game = Game { ..game_with(slab), keen: [:okafor] }
+  game.give(settled(slab), :okafor)
+  tab = open_game(game)
+  tab.click("On to 1988")
+  expect tab.has_text(css(".toast"), "Mrs Okafor passed a piece on to Bram.")
+  expect tab.texts(css(".diary b")) == ["1988", "1987"]
+  expect tab.texts(css(".diary p"))[0] == "Mrs Okafor passed a piece on to Bram."
+}
+
+test "planting the last garden ends the game" {
+  var game = Game { ..game_with(slab), year: 1996 }
+  for neighbor in Neighbor.all[1..] { game.give(settled(slab), neighbor) }
+  tab = open_game(game)
+  expect tab.count(css(".ending")) == 0
+  tab.click("Lift the middle bed")
+  cut(tab, 155.0, -50.0, 155.0, 200.0)
+  tab.click("Plant the pieces")
+  expect tab.is_visible("Rhubarb in every garden!")
+  expect tab.has_text(
+    css(".ending"),
+    "It took 9 years. Gran would have been proud. The youngest plants are 1 division away",
+  )
+}
+
+test "a clump that's left alone dies out, and there's a way to begin again" {
+  tab = open_game(game_with("5*" + "5 ".repeat(470)))
+  tab.click("On to 1988")
+  expect tab.is_visible("The last of Gran's rhubarb is gone") and not tab.is_visible("On to 1989")
+  tab.click("Begin with a new clump")
+  expect tab.is_visible("On to 1988") and tab.is_visible("Lift the middle bed")
+}
+
+test "starting over asks first, and drops a crown that's lifted" {
+  tab = open_game(Game { ..game_with(slab), year: 1990 })
+  tab.click("Lift the middle bed")
+  tab.click("Start over")
+  tab.click("Cancel")
+  expect tab.texts(css("header dd"))[0] == "1990" and tab.is_visible("3 cuts left")
+  tab.click("Start over")
+  tab.click("Start again")
+  expect tab.texts(css("header dd"))[0] == "1987" and not tab.is_visible("3 cuts left")
+}
+
+test "a save that can't be read gives a new game" {
+  tab = open_tab("/")
+  tab.store(:local, "rhubarb", `{"seed": 1, "beds": [[7, {}]]}`)
+  tab.reload()
+  expect tab.is_visible("Lift the middle bed")
+}
+
+test "no run of clicks breaks the page" {
+  set_time_limit(2m)
+  open_tab("/").run_random_steps(80)
 }

@@ -53,6 +53,10 @@ pub fn Division.new(whole: Crown) -> Division {
   Division { whole, pieces: [Piece { crown: whole }], destroyed: Set(), cuts: 0 }
 }
 
+pub fn Division.living_buds_lost(self) -> Int {
+  @destroyed.count(spot => @whole.buds[spot] is :living)
+}
+
 pub fn Piece.is_under(self, stroke: Stroke) -> Bool {
   blade = stroke.relative_to(@offset)
   @crown.cells.any((spot, _) => blade.crosses_cell_at(spot.center()))

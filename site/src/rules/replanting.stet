@@ -53,7 +53,7 @@ pub fn replanted(game: Game, lifted: Bed, division: Division, homes: [Home]) -> 
   parent = next.beds.swap_remove(lifted) else fail Refusal.not_that_crown
   if parent.crown != division.whole or parent.age == 0 { fail Refusal.not_that_crown }
   if division.cuts == 0 { fail Refusal.uncut }
-  next.note(:divided(division.pieces.size, division.destroyed.size))
+  next.note(:divided(division.pieces.size, division.living_buds_lost()))
   for i, home in homes {
     settle(edit next, division.pieces[i].crown, parent.generation + 1, home)
   }

@@ -1,7 +1,8 @@
 // The game that's being played, which is saved in the browser.
 import storage
+import widgets/dialog
 import ../rules/division { Division }
-import ../rules/game { Bed, Game }
+import ../rules/game { Bed, Event, Game }
 import ../rules/replanting { Home, replanted }
 import ../rules/seasons
 import ../rules/village { Neighbor }
@@ -14,10 +15,33 @@ live saved = storage.slot("rhubarb", Game(first_seed), on.outside_change: cuttin
 
 pub live game = @saved.value
 
-pub fn pass_year() { @saved.change(it => seasons.pass_year(edit it)) }
+// Returns what happened over the winter.
+pub fn pass_year() -> List<Event> {
+  @saved.change(it => {
+    seasons.pass_year(edit it)
+    it.diary.filter(entry => entry.year == it.year).map(entry => entry.event)
+  })
+}
 
 pub fn replant(bed: Bed, division: Division, plan: [Home]) {
   @saved.change(it => it = replanted(it, bed, division, plan))
 }
 
 pub fn bake_for(neighbor: Neighbor) -> Bool { @saved.change(it => it.bake_for(neighbor)) }
+
+pub fn start_over() {
+  cutting.put_back()
+  @saved.set(Game(Random.below(1_000_000)))
+}
+
+pub fn ask_to_start_over() {
+  detail = "This garden and its village will be forgotten, and you'll inherit a different clump."
+  if await dialog.confirm(
+    "Start over?",
+    detail: detail,
+    accept: "Start again",
+    is_destructive: true,
+  ) {
+    start_over()
+  }
+}

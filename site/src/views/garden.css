@@ -1,5 +1,6 @@
 .garden { display: grid; grid-template-columns: minmax(0, 1fr) minmax(0, 1fr); gap: 0.7rem 1.5rem; align-items: start }
-.requests { grid-column: 1 / -1 }
+.requests, .history { grid-column: 1 / -1 }
+.history { margin-top: 0.8rem }
 .yours { display: grid; gap: 0.8rem }
 
 .next-step { display: flex; align-items: center; justify-content: space-between; gap: 1rem; min-height: 3rem }
@@ -8,5 +9,5 @@
 
 @media (max-width: 56rem) {
   .garden { grid-template-columns: minmax(0, 1fr); gap: 1.2rem }
-  .village { order: 1 }
+  .village, .history { order: 1 }
 }

@@ -1,8 +1,11 @@
 // The main screen, where the years go by.
 import icons { Icon }
+import widgets/toasts
 import ../rules/game { Game }
 import ../state/play
 import ./beds { Beds }
+import ./diary { Diary, event_words }
+import ./ending { Ending }
 import ./requests { Requests }
 import ./village_map { VillageMap }
 
@@ -10,22 +13,26 @@ pub view GardenScreen() {
   game = play.game
 
   <main class="garden">
+    <Ending/>
     <section class="yours" aria-label="Your garden">
-      <div class="next-step">
-        <p id="advice" role="status">{advice(game)}</p>
-        <button
-          id="next-year"
-          class.primary={not has_crowded_bed(game)}
-          on.click={play.pass_year()}
-        >
-          "On to {game.year + 1}"<Icon name={icons.arrow_right}/>
-        </button>
-      </div>
+      if not game.has_died_out() {
+        <div class="next-step">
+          <p id="advice" role="status">{advice(game)}</p>
+          <button id="next-year" class.primary={not has_crowded_bed(game)} on.click={pass_year()}>
+            "On to {game.year + 1}"<Icon name={icons.arrow_right}/>
+          </button>
+        </div>
+      }
       <Beds/>
     </section>
     <div class="village"><VillageMap/></div>
-    <div class="requests"><Requests/></div>
+    if not game.has_died_out() { <div class="requests"><Requests/></div> }
+    <div class="history"><Diary/></div>
   </main>
+}
+
+fn pass_year() {
+  for event in play.pass_year() { toasts.show(event_words(event)) }
 }
 
 fn has_crowded_bed(game: Game) -> Bool {

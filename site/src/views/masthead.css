@@ -5,3 +5,11 @@ em { color: var(--rhubarb) }
 dl { display: flex; gap: 1.8rem; margin: 0 }
 dt { font-size: 0.7rem; letter-spacing: 0.08em; text-transform: uppercase; color: var(--muted-foreground) }
 dd { margin: 0; font: 700 1.3rem/1.1 var(--font-heading); font-variant-numeric: lining-nums }
+
+.menu { display: flex }
+
+@media (max-width: 40rem) {
+  header { justify-content: space-between; column-gap: 0.5rem }
+  h1 { width: 100% }
+  dl { gap: 1rem }
+}

@@ -47,7 +47,7 @@ view HomeChoice(piece: Size, home: Home, options: [Home]) {
 view Tally(bench: Bench) {
   division = bench.division
   kept = division.pieces.sum(piece => piece.crown.living_buds())
-  lost = division.destroyed.count(spot => division.whole.buds[spot] is :living)
+  lost = division.living_buds_lost()
 
   <div class="shares" aria-hidden="true">
     for i, piece in bench.appraisals key i {

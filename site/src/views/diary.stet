@@ -1,0 +1,36 @@
+// What has happened, newest first.
+import ../rules/game { Event }
+import ../state/play
+import ./words { bed_name }
+
+pub view Diary() {
+  entries = play.game.diary
+  years = Set.of(entries.map(entry => entry.year)).into_list().reversed()
+
+  <section aria-labelledby="diary-title">
+    <h2 id="diary-title">"Garden diary"</h2>
+    <ol class="diary">
+      for year in years {
+        <li>
+          <b>"{year}"</b>
+          <p>{entries.filter(it => it.year == year).map(it => event_words(it.event)).join(" ")}</p>
+        </li>
+      }
+    </ol>
+  </section>
+}
+
+pub fn event_words(event: Event) -> Text {
+  match event {
+    :inherited => "Gran left you her cottage, her spade and her rhubarb."
+    :divided(pieces, 0) => "You cut a crown into {pieces} pieces, and spared every living bud."
+    :divided(pieces, lost) =>
+      "You cut a crown into {pieces} pieces, and lost {lost.with_noun("bud", "buds")}."
+    :gave(to) => "{to.title} planted a piece."
+    :passed_on(from, to) => "{from.title} passed a piece on to {to.title}."
+    :gave_back(from) => "{from.title} saw your bare beds, and brought a piece back."
+    :baked(who) => "You baked {who.title} a pie."
+    :died_at_home(bed) => "The crown in your {bed_name(bed)} died of age and rot."
+    :died_away(owner) => "{owner.title} lost their plant to age and rot."
+  }
+}
