@@ -22,7 +22,11 @@ html, body, .app { color: var(--ink); background: var(--paper) }
 h1, h2, h3 { font-family: var(--font-heading); letter-spacing: 0 }
 h2 { margin: 0 0 0.5rem; font-size: 1.3rem }
 
-button:not(.primary, .ghost), select { background-color: var(--sheet); border-color: #d6c8a8 }
+button:not(.primary, .danger, .ghost, .icon, .on-dark) { background-color: var(--sheet); box-shadow: inset 0 0 0 1px #d6c8a8 }
+button:not(.primary, .danger, .ghost, .icon, .on-dark):enabled:hover { background-color: white }
+button.on-dark { color: inherit; background: rgb(255 255 255 / 0.12) }
+button.on-dark:enabled:hover { background: rgb(255 255 255 / 0.24) }
+dialog { color: var(--ink); background: var(--sheet) }
 
 .app { max-width: 88rem; margin: 0 auto; padding: 0 clamp(0.6rem, 2vw, 1.75rem) 1.5rem }
 

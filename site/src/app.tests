@@ -43,7 +43,7 @@ test "planting the last garden ends the game" {
   expect tab.is_visible("Rhubarb in every garden!")
   expect tab.has_text(
     css(".ending"),
-    "It took 9 years. Gran would have been proud. The youngest plants are 1 division away",
+    "It took 9 years. Gran would have been proud. Some of it is now 1 division away",
   )
 }
 
@@ -76,4 +76,12 @@ test "a save that can't be read gives a new game" {
 test "no run of clicks breaks the page" {
   set_time_limit(2m)
   open_tab("/").run_random_steps(80)
+}
+
+test "both screens fit a phone" {
+  tab = open_tab("/")
+  tab.resize(360, 740)
+  expect not tab.overflows_horizontally(css("html"))
+  tab.click("Lift the middle bed")
+  expect not tab.overflows_horizontally(css("html"))
 }

@@ -35,7 +35,7 @@ fn stalks_of(plant: Plant) -> List<Stalk> {
     tilt = across * 0.85 + (noise(chance, 1) - 0.5) * 0.2
     row_length = if i % 2 == 0 { 118.0 } else { 76.0 }
     length = vigor * (row_length + 22.0 * noise(chance, 2)) * (1.0 - 0.2 * tilt.abs())
-    foot = vec2(across * 26.0 * vigor, 0.0)
+    foot = vec2(across * 18.0 * vigor, 0.0)
     leaf_size = vigor * (leafiness + 0.18 * noise(chance, 3))
     Stalk { foot, tip: foot + toward(tilt - pi / 2.0) * length, tilt, leaf_size }
   })
@@ -49,7 +49,8 @@ pub view Foliage(plant: Plant) {
   <g class="foliage" class.is-crowded={plant.is_crowded()}>
     for i, stalk in @stalks key i {
       bend = vec2(stalk.foot.x + (stalk.tip.x - stalk.foot.x) * 0.15, stalk.tip.y * 0.6)
-      <path class="stalk" d="M{xy(stalk.foot)}Q{xy(bend)} {xy(stalk.tip)}"/>
+      // A stalk starts underground, behind the crown.
+      <path class="stalk" d="M{stalk.foot.x * 0.2} 36L{xy(stalk.foot)}Q{xy(bend)} {xy(stalk.tip)}"/>
       <path class="shine" d="M{xy(stalk.foot)}Q{xy(bend)} {xy(stalk.tip)}"/>
     }
     for i, stalk in @stalks key i {

@@ -1,20 +1,21 @@
 // Where the marks go that are drawn over the pieces.
 import ../rules/blade { Stroke }
+import ../rules/crown { Crown }
 import ../rules/division { Piece }
 import ../rules/lattice { Point, Spot }
 import ./outline { vec_of, xy }
 
-// Near the middle of the piece, but if possible not over a bud or rot, which the player has to see.
+// Near the middle of the piece, but clear of the buds, wood and rot that the player has to see.
 pub fn badge_place(piece: Piece) -> Point {
   (crown, middle) = (piece.crown, piece.crown.middle())
-  best = crown.spots()
-    .min_by(spot => (would_hide_something(piece, spot), spot.center().squared_distance_to(middle)))
+  best =
+    crown.spots().min_by(spot => (clutter(crown, spot), spot.center().squared_distance_to(middle)))
   (best?.center() else middle).plus(piece.offset)
 }
 
-fn would_hide_something(piece: Piece, spot: Spot) -> Bool {
-  piece.crown.cells[spot] is :rot
-    or piece.crown.buds.any((bud, _) => bud.center().distance_to(spot.center()) < 32.0)
+fn clutter(crown: Crown, spot: Spot) -> Int {
+  flaws = (spot.neighbors().list() + [spot]).count(it => crown.cells.get(it) is some(:wood | :rot))
+  flaws + 7 * crown.buds.count((bud, _) => bud.center().distance_to(spot.center()) < 32.0)
 }
 
 // The stroke's line, from where it enters the piece to where it leaves.

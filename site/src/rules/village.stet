@@ -13,7 +13,7 @@ pub table Neighbor | title: Str     | x: Int | y: Int | wish: Wish {
   lindqvist        | "Dr Lindqvist" | 72     | 290    | :clean
   pym              | "Miss Pym"     | 110    | 540    | :pair
   bram             | "Bram"         | 290    | 555    | :hefty
-  vicar            | "The vicar"    | 245    | 160    | :young
+  amos             | "Rev. Amos"    | 245    | 160    | :young
   sal              | "Sal"          | 440    | 425    | :clean_pair
   finch            | "Old Mr Finch" | 95     | 130    | :lone_bud
   priya            | "Priya"        | 435    | 245    | :neat

@@ -118,6 +118,7 @@ pub action plant_pieces() {
   }
 
   Window.focus("next-year")
+  Window.scroll_to("top")
 }
 
 fn confirm_keeping_none(plan: [Home]) -> Bool {

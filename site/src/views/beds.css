@@ -31,7 +31,6 @@
 h3 { margin: 0; font-size: 1.08rem }
 p { margin: 0 0 0.3rem; font-size: 0.8rem; line-height: 1.35; color: #d5c4aa }
 button { margin-top: auto; min-width: 5.5rem }
-button:not(.primary) { color: inherit; background: rgb(255 255 255 / 0.1); border-color: rgb(255 255 255 / 0.25) }
 
 @media (max-width: 30rem) {
   h3 { font-size: 0.9rem }

@@ -59,7 +59,8 @@ view Caption(bed: Bed, plant: Plant) {
   </p>
   if play.game.can_lift(bed) {
     <button
-      class.primary={plant.is_crowded()}
+      class={if plant.is_crowded() { "primary" } else { "on-dark" }}
+      id="lift-{bed}"
       aria-label="Lift the {bed_name(bed)}"
       on.click={cutting.lift(bed)}
     >
@@ -69,6 +70,6 @@ view Caption(bed: Bed, plant: Plant) {
 }
 
 fn condition(plant: Plant) -> Str {
-  if plant.age == 0 { return "Settling in" }
+  if plant.age == 0 { return "Just in" }
   if plant.is_crowded() { "Crowded" } else { "Growing" }
 }

@@ -17,8 +17,6 @@ aside { display: grid; gap: 1.1rem }
 }
 
 .tools { display: flex; justify-content: space-between; align-items: center; gap: 0.5rem; padding: 0.8rem }
-.tools button { color: inherit; background: rgb(255 255 255 / 0.1); border-color: rgb(255 255 255 / 0.2) }
-.tools button:enabled:hover { background: rgb(255 255 255 / 0.2) }
 .cuts-left { display: flex; align-items: center; gap: 0.3rem; margin: 0; font-weight: 600; white-space: nowrap }
 .cuts-left span { display: flex; font-size: 1.25rem }
 .spent { opacity: 0.25 }

@@ -8,17 +8,24 @@ import ./piece_list { PieceList }
 import ./requests { WishList }
 
 pub view BenchScreen(bench: Bench) {
+  fn put_back() {
+    Window.focus("lift-{bench.bed}")
+    cutting.put_back()
+  }
+
   <main class="bench">
     <section class="table" aria-label="Cutting">
       <div class="tools">
-        <button on.click={cutting.put_back()}><Icon name={icons.arrow_left}/>"Put it back"</button>
+        <button class="on-dark" on.click={put_back()}>
+          <Icon name={icons.arrow_left}/>"Put it back"
+        </button>
         <p class="cuts-left">
           for cut in 0..play.game.cuts_allowed() {
             <span class.spent={cut >= cutting.cuts_left}><Icon name={icons.shovel}/></span>
           }
           "{cutting.cuts_left.with_noun("cut", "cuts")} left"
         </p>
-        <button disabled={not cutting.can_undo} on.click={cutting.undo_cut()}>
+        <button class="on-dark" disabled={not cutting.can_undo} on.click={cutting.undo_cut()}>
           <Icon name={icons.undo_2}/>"Undo cut"
         </button>
       </div>

@@ -90,6 +90,7 @@ test "a crown that's put back is whole when it's lifted again" {
   tab = lift_slab()
   quarter(tab)
   tab.click("Put it back")
+  expect tab.is_focused("Lift the middle bed")
   tab.click("Lift the middle bed")
   expect weights(tab) == ["1,600 g"] and tab.is_disabled("Undo cut")
 }

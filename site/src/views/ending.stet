@@ -21,7 +21,7 @@ pub view Ending() {
         <h2>"Rhubarb in every garden!"</h2>
         <p>
           "It took {years.with_noun("year", "years")}. {verdict(years)} "
-          "The youngest plants are {Spread.of(game).generations.with_noun("division", "divisions")} away from her clump. "
+          "Some of it is now {Spread.of(game).generations.with_noun("division", "divisions")} away from her clump. "
           "You can garden on for as long as you like."
         </p>
       </div>

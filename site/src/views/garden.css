@@ -1,5 +1,7 @@
 .garden { display: grid; grid-template-columns: minmax(0, 1fr) minmax(0, 1fr); gap: 0.7rem 1.5rem; align-items: start }
 .requests, .history { grid-column: 1 / -1 }
+/* The heading tucks up beside the map's caption. */
+.requests { margin-top: -1.6rem }
 .history { margin-top: 0.8rem }
 .yours { display: grid; gap: 0.8rem }
 
@@ -9,5 +11,6 @@
 
 @media (max-width: 56rem) {
   .garden { grid-template-columns: minmax(0, 1fr); gap: 1.2rem }
+  .requests { margin-top: 0 }
   .village, .history { order: 1 }
 }

@@ -9,7 +9,7 @@ pub view Masthead() {
 
   game = play.game
 
-  <header>
+  <header id="top">
     <h1>"Dividing the "<em>"Rhubarb"</em></h1>
     <dl>
       <div><dt>"Spring"</dt><dd>"{game.year}"</dd></div>

@@ -29,7 +29,7 @@ test "pieces go where the list says, and the garden shows it after a reload" {
   tab.click("Plant the pieces")
   expect tab.is_focused("On to 1988")
   tab.reload()
-  expect tab.texts(css(".bed h3")) == ["Bare soil", "Bare soil", "Settling in, 400 g"]
+  expect tab.texts(css(".bed h3")) == ["Bare soil", "Bare soil", "Just in, 400 g"]
   expect tab.texts(css("header dd")) == ["1987", "2 of 15", "12"]
   expect tab.texts(css(".plant-note h3")) == ["Mrs Okafor"]
   expect not tab.is_visible("Lift the right bed")
@@ -68,5 +68,5 @@ test "a crown can't be divided in two tabs at once" {
   cut(second, 155.0, -50.0, 155.0, 200.0)
   first.click("Plant the pieces")
   expect second.is_visible("The garden changed in another tab, so the crown was put back.")
-  expect second.texts(css(".bed h3")) == ["Bare soil", "Settling in, 400 g", "Bare soil"]
+  expect second.texts(css(".bed h3")) == ["Bare soil", "Just in, 400 g", "Bare soil"]
 }

@@ -13,7 +13,9 @@ li { margin: 0 }
 }
 h3 { display: flex; align-items: center; gap: 0.35rem; margin: 0; font-size: 1.02rem; color: var(--leaf) }
 q { font: italic 0.95rem/1.25 var(--font-heading) }
-.terms { margin: auto 0 0; padding-top: 0.2rem; font-size: 0.82rem; line-height: 1.3; font-weight: 600 }
+.terms { margin: auto 0 0; padding-top: 0.2rem; font-size: 0.92rem; line-height: 1.3 }
+small { display: block; font-size: 0.82rem; color: var(--muted-foreground) }
+.nobody { margin: 0 0 0.5rem; color: var(--muted-foreground) }
 
 .wishes li { display: flex; align-items: center; gap: 0.45rem; padding: 0.15rem 0; font-size: 0.9rem }
 .wishes strong { white-space: nowrap }
@@ -23,4 +25,4 @@ q { font: italic 0.95rem/1.25 var(--font-heading) }
 
 .notes .pie-note { background: #fdeeea }
 .pie-note h3 { color: var(--rhubarb) }
-.pie-note .terms { margin-bottom: 0.25rem; font-weight: 400; color: var(--muted-foreground) }
+.pie-note .terms { margin-bottom: 0.25rem; font-size: 0.82rem; color: var(--muted-foreground) }

@@ -13,19 +13,25 @@ pub view Requests() {
 
   <section aria-labelledby="requests-title">
     <h2 id="requests-title">"Over the fence"</h2>
+    if game.wanting_plants.is_empty() {
+      <p class="nobody">
+        if game.bare_gardens().is_empty() {
+          "Everyone has a plant of their own."
+        } else {
+          "Everyone who asked has a plant. Others will ask next spring."
+        }
+      </p>
+    }
     <ul class="notes" tabindex="-1">
       for neighbor in game.wanting_plants {
         <li class="plant-note">
           <h3><Icon name={icons.sprout}/>{neighbor.title}</h3>
           <q>{plea(neighbor)}</q>
-          <p class="terms">{wish_words(neighbor.wish)}</p>
+          <p class="terms"><small>"Wants a plant"</small><b>{wish_words(neighbor.wish)}</b></p>
         </li>
       }
       for neighbor in game.wanting_pies { <PieNote neighbor={neighbor}/> }
     </ul>
-    if game.wanting_plants.is_empty() {
-      <p class="muted">"Nobody else is asking for a plant this spring."</p>
-    }
   </section>
 }
 

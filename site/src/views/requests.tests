@@ -7,7 +7,7 @@ with test_tabs
 test "each neighbor who wants a plant says what kind" {
   tab = open_game(Game { ..game_with(slab), wanting_plants: [:finch, :novak, :priya] })
   expect tab.texts(css(".plant-note h3")) == ["Old Mr Finch", "Jan Novak", "Priya"]
-  expect tab.texts(css(".plant-note .terms"))
+  expect tab.texts(css(".plant-note b"))
     == ["Just 1 living bud, 700 g or more", "2+ buds, 1,200 g or more", "400 g or less, no rot"]
 }
 

@@ -37,6 +37,11 @@ pub view VillageMap() {
       </Zoomable>
     </div>
     <p class="spread">{spread_words(game)}</p>
+    <p class="key">
+      <span>"From you"</span>
+      <span class="passed-on">"From a neighbor"</span>
+      "Pick a house to visit it."
+    </p>
     if @visiting is some(neighbor) { <Visit neighbor={neighbor} on.close={@visiting = none}/> }
   </section>
 }

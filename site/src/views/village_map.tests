@@ -27,7 +27,7 @@ test "the map shows who has it, who they had it from, and how far it has gone" {
   expect tab.count(css(".descent")) == 3
 
   // This goes from Mrs Okafor's plot, 178 to the east, which is Sal's.
-  expect tab.attribute(css(".passed-on"), "d") == "M284 435q89 -29 178 0"
+  expect tab.attribute(css(".descent.passed-on"), "d") == "M284 435q89 -29 178 0"
   expect tab.is_visible(
     "It has spread 580 m from the cottage, and there's 5.3 kg of it in the ground."
   )

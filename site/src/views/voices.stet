@@ -7,7 +7,7 @@ pub table plea(neighbor: Neighbor) -> Str {
   :lindqvist => "I see enough infections at work."
   :pym       => "A bud for each class to watch."
   :bram      => "Something with a bit of heft."
-  :vicar     => "A fresh start, if you would."
+  :amos      => "A fresh start, if you would."
   :sal       => "Crumble's going on the pub menu."
   :finch     => "One eye, plenty behind it. The old way."
   :priya     => "Small and tidy, like a parcel."
@@ -25,7 +25,7 @@ pub table occasion(neighbor: Neighbor) -> Str {
   :lindqvist => "I prescribe myself a pie."
   :pym       => "We need a prize for sports day."
   :bram      => "Forging is hungry work."
-  :vicar     => "The bishop is coming to tea."
+  :amos      => "The bishop is coming to tea."
   :sal       => "The darts team won, for once."
   :finch     => "I'll be ninety on Tuesday."
   :priya     => "It's been all bills this week."
