@@ -35,7 +35,7 @@ spec fn add_up_to(pieces: [Piece], whole: Crown) -> Bool {
 }
 
 pub type Division {
-  pub readonly whole: Crown,
+  pub readonly whole: Frozen<Crown>,
   pub readonly pieces: List<Piece>,
   pub readonly destroyed: Set<Spot>,
   pub readonly cuts: Int,
@@ -48,9 +48,9 @@ pub type Division {
   }
 
 pub fn Division.new(whole: Crown) -> Division {
-  claim identical(result.whole, whole) and result.destroyed.is_empty()
+  claim identical(result.whole.value, whole) and result.destroyed.is_empty()
 
-  Division { whole, pieces: [Piece { crown: whole }], destroyed: Set(), cuts: 0 }
+  Division { whole: Frozen.of(whole), pieces: [Piece { crown: whole }], destroyed: Set(), cuts: 0 }
 }
 
 pub fn Division.living_buds_lost(self) -> Int {
@@ -102,7 +102,7 @@ pub fn Division.after(self, stroke: Stroke) -> Division? {
   }
 
   if pieces.size <= @pieces.size { return none }
-  Division { whole: copy @whole, pieces, destroyed, cuts: @cuts + 1 }
+  Division { whole: @whole, pieces, destroyed, cuts: @cuts + 1 }
 }
 
 spec fn loses_bud(pieces: [Piece], spot: Spot, stroke: Stroke) -> Bool {

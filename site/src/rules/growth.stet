@@ -100,6 +100,8 @@ fn yearly_knobs(crown: Crown, buds: Int) -> Int {
 
 // Fills in the free spots around the place on the bud's own root that's nearest to `aim`.
 fn add_knob(edit added: Set<Spot>, crown: Crown, bud: Spot, aim: Point) {
+  require crown.is_healthy_at(bud)
+
   root = patch_around(bud, crown.healthy_spots().union(added))
   var edge = Set.of(root.flat_map(spot => free_around(spot, crown, added)))
   heart = nearest(edge, aim)?.center() else return

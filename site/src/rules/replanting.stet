@@ -51,7 +51,7 @@ pub fn replanted(game: Game, lifted: Bed, division: Division, homes: [Home]) -> 
 
   var next = copy game
   parent = next.beds.swap_remove(lifted) else fail Refusal.not_that_crown
-  if parent.crown != division.whole or parent.age == 0 { fail Refusal.not_that_crown }
+  if parent.crown != division.whole.value or parent.age == 0 { fail Refusal.not_that_crown }
   if division.cuts == 0 { fail Refusal.uncut }
   next.note(:divided(division.pieces.size, division.living_buds_lost()))
   for i, home in homes {
