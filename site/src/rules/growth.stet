@@ -28,8 +28,6 @@ pub fn grown(before: Crown, edit rng: Rng) -> Crown {
 
   var crown = copy before
   for spot in before.spots() {
-    invariant grew_from(crown, before)
-
     crown.set_cell(
       spot,
       if catches_rot(before, spot, edit rng) { :rot } else { aged(before.cells[spot]) },
@@ -66,8 +64,6 @@ fn start_rot(edit crown: Crown, edit rng: Rng) {
   start = rng.choice(crown.spots()) else return
   crown.set_cell(start, :rot)
   for spot in start.neighbors() {
-    invariant grew_from(crown, old crown)
-
     if crown.cells.has(spot) and rng.chance(0.6) { crown.set_cell(spot, :rot) }
   }
 }

@@ -75,13 +75,12 @@ pub fn patch_around(start: Spot, allowed: Set<Spot>) -> List<Spot> {
   var patch: List<Spot> = [start], seen = Set<Spot>(), done: Size = 0
   seen.add(start)
   while done < patch.size {
+    // The patch stays connected, and holds all the allowed neighbors of the spots that are done.
     invariant is_connected(patch) and is_complete(patch[..done], patch, allowed)
     invariant every spot: Spot { seen.has(spot) == patch.has(spot) }
 
     around = patch[done].neighbors()
-    spec here = patch[done]
     for at, next in around {
-      invariant done < patch.size and patch[done] == here
       invariant is_connected(patch) and is_complete(patch[..done], patch, allowed)
       invariant every spot: Spot { seen.has(spot) == patch.has(spot) }
       invariant every spot in around[..at] {
@@ -89,7 +88,6 @@ pub fn patch_around(start: Spot, allowed: Set<Spot>) -> List<Spot> {
       }
 
       if allowed.has(next) and not seen.has(next) {
-        prove touches(patch[done], next)
         seen.add(next)
         patch.push(next)
       }

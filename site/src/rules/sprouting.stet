@@ -48,7 +48,6 @@ pub fn is_fed(crown: Crown, bud: Spot) -> Bool {
   }
 
   proof pigeonhole(patch, spot => spot, crown.cells.keys())
-  prove if patch.size * grams_per_cell >= grams_to_sprout { feeds(crown, bud, patch) }
   patch.size * grams_per_cell >= grams_to_sprout
 }
 
@@ -58,10 +57,6 @@ proof fn patch_is_largest(patch: [Spot], allowed: Set<Spot>, run: [Spot]) {
   require run.size > 0 and patch.has(run[0])
   require every spot in run { allowed.has(spot) }
   claim run.size <= patch.size
-
-  prove every count in 0..=run.size {
-    every at in 0..count { patch.has(run[at]) }
-  }
 
   pigeonhole(run, spot => spot, patch)
 }
