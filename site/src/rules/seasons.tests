@@ -30,6 +30,17 @@ test "a neighbor passes a plant to the nearest bare garden once for each pie" {
   expect later.gardens[:bram].giver == Neighbor.okafor
 }
 
+test "the smith asks for his pie in the fourth spring" {
+  expect after_years(game_with(slab), 2).wanting_pies == [:okafor]
+  expect after_years(game_with(slab), 3).wanting_pies == [:okafor, :bram]
+}
+
+test "a neighbor with a plant asks for a pie, unless they owe a plant for the last" {
+  var game = Game { ..game_with(slab), wanting_pies: [], keen: [:pym] }
+  for neighbor in [Neighbor.pym, :wren] { game.give(settled("1*" + "1 ".repeat(40)), neighbor) }
+  expect after_years(game, 2).wanting_pies == [:wren]
+}
+
 test "if you lose your last plant, a neighbor brings a piece back" {
   var game = Game { ..Game(1), beds: Map() }
   expect game.has_died_out()

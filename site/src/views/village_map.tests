@@ -10,6 +10,7 @@ fn shared_game() -> Game {
   game.year = 1990
   game.give(settled("1*" + "1 ".repeat(49)), :sal, giver: :okafor)
   game.give(settled(slab), :wren)
+  game.year = 1992
   game
 }
 

@@ -1,0 +1,44 @@
+import test_tabs { BrowserTab, css, wait }
+import ../page_helpers { cut, draw, lift_slab, pixel_of }
+
+with test_tabs
+
+// Whether the middle of what's drawn is within half a cell of this place on the mat.
+fn is_drawn_at(tab: BrowserTab, target: Str, x: F64, y: F64) -> Bool {
+  (mat, box) = (tab.bounding_box(css(".pieces")), tab.bounding_box(target))
+  (across, down) = pixel_of(tab, x, y)
+  half_a_cell = pixel_of(tab, x + 10.0, y).0 - across
+  (box.x + box.width / 2.0 - mat.x - across).hypot(box.y + box.height / 2.0 - mat.y - down)
+    < half_a_cell
+}
+
+// The right half comes first and lies 20 to the right, and the left half lies 20 to the left.
+fn halved_slab() -> BrowserTab {
+  tab = lift_slab()
+  tab.set_reduced_motion(true)
+  cut(tab, 155.0, -50.0, 155.0, 200.0)
+  wait(1s)
+  tab
+}
+
+test "rot, wood and buds are drawn where they are, on the pieces that have them" {
+  tab = halved_slab()
+  expect is_drawn_at(tab, css(".piece:first-child .rot"), 310.0, 0.0)
+  expect is_drawn_at(tab, css(".piece:last-child .wood"), -10.0, 153.0)
+  expect is_drawn_at(tab, css(".bud-dead .collar"), 250.0, 119.0)
+}
+
+test "each letter is on its own piece" {
+  tab = halved_slab()
+  expect is_drawn_at(tab, css(".tag", text: "A"), 260.0, 68.0)
+  expect is_drawn_at(tab, css(".tag", text: "B"), 60.0, 68.0)
+}
+
+test "the preview shows the whole cut, the bud that it will take, and then the scar" {
+  tab = halved_slab()
+  draw(tab, 200.0, 119.0, 230.0, 119.0)
+  expect is_drawn_at(tab, css(".reach"), 255.0, 119.0)
+  expect is_drawn_at(tab, css(".doomed"), 250.0, 119.0)
+  tab.pointer_up()
+  expect tab.count(css(".scar")) == 1 and tab.count(css(".bud-dead")) == 0
+}
