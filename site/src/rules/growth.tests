@@ -1,6 +1,5 @@
 import random
-import ./crown { Bud }
-import ./helpers { Change, block_with, drawn }
+import ./helpers { Change, block_with, drawn, slab }
 
 fn a_year_on(crown: Crown, seed: Int = 1) -> Crown {
   var rng = random.new(seed)
@@ -17,9 +16,9 @@ test "rot takes root that it surrounds" {
   expect next.rot_grams() == 70
 }
 
-test "a bud dies with the root under it, and drops off a year later" {
+test "a bud dies when its root turns to wood or rots, and drops off a year later" {
   bud = Spot { column: 0, row: 0 }
-  next = a_year_on(drawn("5*" + "1 ".repeat(40)))
+  next = a_year_on(drawn(each("5*", "#*") + "1 ".repeat(40)))
   expect next.buds.get(bud) == Bud.dead and not a_year_on(next).buds.has(bud)
 }
 
@@ -35,5 +34,41 @@ test "new buds come on healthy root, clear of the others" (changes: List<Change>
     expect after.buds.all(
       (other, _) => other == spot or other.center().distance_to(spot.center()) > 60.0
     )
+  }
+}
+
+test "a crown puts on three to five knobs by its buds, two if it's crowded, and none if it's full" {
+  for (buds, cells, knobs) in [
+    (1, 40, 3), (2, 40, 4), (4, 299, 5), (4, 300, 2), (4, 459, 2), (4, 460, 0),
+  ] {
+    crown = drawn("1*".repeat(buds) + "1 ".repeat(cells - buds))
+    expect a_year_on(crown).grams() == crown.grams() + knobs * 160
+  }
+}
+
+test "a year brings one or two buds, if there's young root with room for them" {
+  bare = drawn(slab.replace("1", "0").replace("*", " ").replace("x", " "))
+  expect Set.of(List.filled_by(20, seed => a_year_on(bare, seed: seed).buds.size)) == Set.of([1, 2])
+}
+
+test "away from old rot, a year starts at most one small patch" (changes: List<Change>, seed: u8) {
+  before = block_with(changes)
+  after = a_year_on(before, seed: seed)
+  fresh = after.spots().filter(spot => after.cells[spot] is :rot and not is_by_rot(before, spot))
+  expect fresh.is_empty()
+    or after.spots().any(start => fresh.all(it => it == start or start.neighbors().has(it)))
+}
+
+fn is_by_rot(crown: Crown, spot: Spot) -> Bool {
+  crown.cells.get(spot) is some(:rot)
+    or spot.neighbors().any(next => crown.cells.get(next) is some(:rot))
+}
+
+test "rot starts in about four crowns out of ten, or nine if they're crowded" {
+  for (cells, fewest, most) in [(20, 30, 50), (300, 82, 97)] {
+    crown = drawn("1 ".repeat(cells))
+    rotten =
+      List.filled_by(100, seed => a_year_on(crown, seed: seed)).count(it => it.rot_grams() > 0)
+    expect fewest <= rotten <= most
   }
 }
