@@ -87,6 +87,12 @@ pub fn grown(before: Crown, edit rng: Rng) -> Crown {
   crown
 }
 
+// The same, in a form that a claim can call.
+pub fn grown_with(before: Crown, luck: Rng) -> Crown {
+  var rng = copy luck
+  grown(before, edit rng)
+}
+
 fn a_year_older(before: Crown, edit rng: Rng) -> Crown {
   claim has_aged(result, before) and identical(result.buds, before.buds)
   claim every spot, _ in result.cells { before.cells.has(spot) }

@@ -2,7 +2,7 @@
 import json { Json }
 import random { Rng }
 import ./crown { Crown }
-import ./growth { grew_from, grown, is_crowded }
+import ./growth { grew_from, grown, grown_with, is_crowded }
 import ./sketch { Sketch }
 import ./sprouting { can_sprout, fed_buds, is_viable }
 
@@ -19,15 +19,29 @@ pub type Plant {
 // Plants a piece just as it was cut. This is none if it won't sprout.
 pub fn Plant.from_piece(piece: Crown, generation: Size) -> Plant? {
   claim (result is not none) == is_viable(piece)
-  claim if result is some(plant) { identical(plant.crown, piece) }
+  claim if result is some(plant) {
+    identical(plant.crown, piece) and plant.age == 0 and plant.generation == generation
+  }
 
   if not can_sprout(piece) { return none }
   Plant { crown: piece, age: 0, generation }
 }
 
+// What's in a plant's place a year later: the same plant, a year older, or nothing if a year's
+// growth has left it unable to sprout.
+pub spec fn is_a_year_on(next: Plant?, before: Plant) -> Bool {
+  match next {
+    some(plant) => grew_from(plant.crown, before.crown)
+      and plant.age == before.age + 1
+      and plant.generation == before.generation
+    none => any luck: Rng { not is_viable(grown_with(before.crown, luck)) }
+  }
+}
+
 // This is none if age and rot have left it unable to sprout again.
 pub fn Plant.next_year(self, edit rng: Rng) -> Plant? {
-  claim if result is some(plant) { grew_from(plant.crown, @crown) }
+  claim is_a_year_on(result, self)
+  claim (result is not none) == is_viable(grown_with(@crown, old rng))
 
   crown = grown(@crown, edit rng)
   if not can_sprout(crown) { return none }

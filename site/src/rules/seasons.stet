@@ -2,9 +2,10 @@
 import random { Rng }
 import ./blade { Stroke }
 import ./division { Division }
-import ./game { Game, first_year }
+import ./game { Bed, Game, first_year }
 import ./lattice { Point }
-import ./plant { Plant }
+import ./plant { Plant, is_a_year_on }
+import ./replanting { Home, plant_at }
 import ./village { Neighbor, smith }
 import ./wishes { Appraisal }
 
@@ -33,8 +34,28 @@ pub fn pass_year(edit game: Game) {
   game.diary.remove_range(0, max(0, game.diary.size - diary_length))
 }
 
+// A plant here has had one year's growth, and has gone if that killed it. Bare soil stays bare.
+spec fn has_grown_at(home: Home, after: Game, before: Game) -> Bool {
+  match plant_at(before, home) {
+    some(plant) => is_a_year_on(plant_at(after, home), plant)
+    none => plant_at(after, home) is none
+  }
+}
+
 fn grow_beds(edit game: Game, edit rng: Rng) {
-  for bed in game.beds.keys() {
+  claim every bed: Bed { has_grown_at(:bed(bed), game, old game) }
+  claim identical(game, Game { ..old game, beds: game.beds, diary: game.diary })
+
+  beds = game.beds.keys()
+  for at, bed in beds {
+    invariant every it: Bed {
+      if beds[..at].has(it) {
+        has_grown_at(:bed(it), game, old game)
+      } else {
+        identical(game.beds.get(it), (old game).beds.get(it))
+      }
+    }
+
     if game.beds[bed].next_year(edit rng) is some(plant) {
       game.beds[bed] = plant
     } else {
@@ -45,7 +66,19 @@ fn grow_beds(edit game: Game, edit rng: Rng) {
 }
 
 fn grow_gardens(edit game: Game, edit rng: Rng) {
-  for neighbor in game.gardens.keys() {
+  claim every neighbor: Neighbor { has_grown_at(:neighbor(neighbor), game, old game) }
+  claim identical(game, Game { ..old game, gardens: game.gardens, diary: game.diary })
+
+  owners = game.gardens.keys()
+  for at, neighbor in owners {
+    invariant every it: Neighbor {
+      if owners[..at].has(it) {
+        has_grown_at(:neighbor(it), game, old game)
+      } else {
+        identical(game.gardens.get(it), (old game).gardens.get(it))
+      }
+    }
+
     if game.gardens[neighbor].plant.next_year(edit rng) is some(plant) {
       game.gardens[neighbor].plant = plant
     } else {

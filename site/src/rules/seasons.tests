@@ -1,11 +1,15 @@
 import json
-import ./game { Bed }
+import ./game { Event }
 import ./helpers { game_with, settled, slab }
 import ./replanting { leaves_you_a_plant, replanted, suggest_homes }
 
 fn after_years(take game: Game, years: Int) -> Game {
   for _ in 0..years { pass_year(edit game) }
   game
+}
+
+fn news(game: Game) -> List<Event> {
+  game.diary.filter(entry => entry.year == game.year).map(entry => entry.event)
 }
 
 test "the summer's picking replaces last year's stalks" {
@@ -47,6 +51,30 @@ test "if you lose your last plant, a neighbor brings a piece back" {
   game.give(settled(slab), :wren)
   later = after_years(game, 1)
   expect later.beds[1].generation == 1 and later.diary.any(it => it.event == :gave_back(:wren))
+}
+
+// This is too large to put on root, and all of it turns to wood next year.
+const doomed = "5*" + "5 ".repeat(470)
+
+test "a plant that dies leaves its bed or garden bare, and its owner asks again" {
+  var game = game_with(slab)
+  game.beds[2] = settled(doomed)
+  game.give(settled(doomed), :wren)
+  game.give(settled(slab), :okafor)
+  next = after_years(game, 1)
+  expect next.beds.keys() == [1] and next.gardens.keys() == [:okafor]
+  expect next.wanting_plants == [:lindqvist, :wren, :pym]
+  expect news(next) == [:died_at_home(2), :died_away(:wren)]
+}
+
+test "a dead plant doesn't count toward the fifteen" {
+  var game = Game { ..game_with(slab), keen: [:okafor] }
+  for neighbor in Neighbor.all.filter(it => it != :gwen) {
+    game.give(settled(if neighbor == :hale { doomed } else { slab }), neighbor)
+  }
+
+  next = after_years(game, 1)
+  expect next.bare_gardens() == [:gwen] and next.finished_in is none
 }
 
 test "a reloaded game has the same future" {
