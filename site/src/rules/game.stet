@@ -64,11 +64,29 @@ pub fn Game.note(edit self, event: Event) { @diary.push(Entry { year: @year, eve
 // A piece that was planted this spring has to be left to settle.
 pub fn Game.can_lift(self, bed: Bed) -> Bool { @beds.get(bed) is some(plant) and plant.age > 0 }
 
+spec fn Game.has_no_bare_garden(self) -> Bool {
+  every neighbor: Neighbor { @gardens.has(neighbor) }
+}
+
 pub fn Game.give(edit self, plant: Plant, to: Neighbor, giver: Neighbor? = none) {
+  // A gift never takes the place of a plant that's growing.
+  proved require not @gardens.has(to)
+  claim identical(@gardens.get(to), some(Garden { plant, giver, since: @year }))
+  claim every other: Neighbor {
+    other == to or identical(@gardens.get(other), (old @gardens).get(other))
+  }
+
+  // The game is won by the gift that leaves no garden bare, and stays won.
+  claim if (old @finished_in) is none and @has_no_bare_garden() {
+    @finished_in == @year
+  } else {
+    @finished_in == old @finished_in
+  }
+
   @gardens[to] = Garden { plant, giver, since: @year }
   @wanting_plants.retain(neighbor => neighbor != to)
   @note(if giver is some(from) { :passed_on(from, to) } else { :gave(to) })
-  if @finished_in is none and @gardens.size == Neighbor.all.size { @finished_in = @year }
+  if @finished_in is none and @bare_gardens().is_empty() { @finished_in = @year }
 }
 
 pub fn Game.cuts_allowed(self) -> Int {
@@ -76,6 +94,8 @@ pub fn Game.cuts_allowed(self) -> Int {
 }
 
 pub fn Game.bare_gardens(self) -> List<Neighbor> {
+  claim every neighbor: Neighbor { result.has(neighbor) == not @gardens.has(neighbor) }
+
   Neighbor.all.filter(neighbor => not @gardens.has(neighbor))
 }
 

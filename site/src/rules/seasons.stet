@@ -110,6 +110,8 @@ fn tend(edit game: Game, neighbor: Neighbor, edit rng: Rng) {
 }
 
 fn nearest_bare_garden(game: Game, from: Neighbor) -> Neighbor? {
+  claim if result is some(nearest) { not game.gardens.has(nearest) }
+
   game.bare_gardens().sorted_by(other => other.place().squared_distance_to(from.place())).first()
 }
 
