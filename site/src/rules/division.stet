@@ -22,9 +22,14 @@ spec fn holding_bud(pieces: [Piece], spot: Spot) -> Int {
 spec fn total_cells(pieces: [Piece]) -> Int { pieces.sum(piece => piece.crown.cells.size) }
 
 // Each of the part's cells and buds is just as it is in the whole.
-spec fn is_part_of(part: Crown, whole: Crown) -> Bool {
+pub spec fn is_part_of(part: Crown, whole: Crown) -> Bool {
   (every spot, tissue in part.cells { whole.cells.get(spot) == tissue })
     and every spot, bud in part.buds { whole.buds.get(spot) == bud }
+}
+
+// No cell is in both, and so no bud is either.
+pub spec fn are_apart(a: Crown, b: Crown) -> Bool {
+  every spot, _ in a.cells { not b.cells.has(spot) }
 }
 
 // Each cell is in exactly one piece, the weights add up, and nothing has been added or altered.
@@ -46,6 +51,12 @@ pub type Division {
   claim every spot: Spot {
     holding_bud(@pieces, spot) + Int(@destroyed.has(spot)) == Int(@whole.buds.has(spot))
   }
+
+pub proof fn pieces_are_apart(division: Division) {
+  claim every i, a in division.pieces {
+    every j, b in division.pieces { i == j or are_apart(a.crown, b.crown) }
+  }
+}
 
 pub fn Division.new(whole: Crown) -> Division {
   claim identical(result.whole.value, whole) and result.destroyed.is_empty()

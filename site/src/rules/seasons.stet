@@ -1,19 +1,13 @@
 // All that happens between one spring and the next.
 import random { Rng }
-import ./blade { Stroke }
-import ./division { Division }
 import ./game { Bed, Game, first_year }
-import ./lattice { Point }
-import ./plant { Plant, is_a_year_on }
+import ./plant { is_a_year_on }
 import ./replanting { Home, plant_at }
+import ./tending { tend }
 import ./village { Neighbor, smith }
-import ./wishes { Appraisal }
 
 const most_plant_wishes = 3
 const most_pie_wishes = 2
-
-// Neighbors won't divide a plant to share it until it weighs this much.
-pub const grams_to_share = 2000
 
 // The smith first asks for a pie this many years in.
 const smiths_patience = 3
@@ -86,49 +80,6 @@ fn grow_gardens(edit game: Game, edit rng: Rng) {
       game.note(:died_away(neighbor))
     }
   }
-}
-
-// Neighbors divide their own plants when they're crowded, or sooner if there's a reason to share.
-fn tend(edit game: Game, neighbor: Neighbor, edit rng: Rng) {
-  plant = game.gardens[neighbor].plant
-  friend = if game.keen.has(neighbor) { nearest_bare_garden(game, neighbor) } else { none }
-  would_share = game.beds.is_empty() or friend is not none
-  if not plant.is_crowded() and not (would_share and plant.crown.grams() >= grams_to_share) {
-    return
-  }
-
-  pieces = quartered(plant, edit rng)
-  game.gardens[neighbor].plant = pieces.first() else return
-  spare = pieces.get(1) else return
-  if game.beds.is_empty() {
-    game.beds[1] = spare
-    game.note(:gave_back(neighbor))
-  } else if friend is some(to) {
-    game.give(spare, to, giver: neighbor)
-    game.keen.retain(other => other != neighbor)
-  }
-}
-
-fn nearest_bare_garden(game: Game, from: Neighbor) -> Neighbor? {
-  claim if result is some(nearest) { not game.gardens.has(nearest) }
-
-  game.bare_gardens().sorted_by(other => other.place().squared_distance_to(from.place())).first()
-}
-
-// A neighbor makes two crossing cuts, with the same spade as yours and less care. This gives the
-// pieces that will sprout, best first.
-fn quartered(plant: Plant, edit rng: Rng) -> List<Plant> {
-  middle = plant.crown.middle()
-  slant = rng.between(-600, 600)
-  var division = Division(plant.crown)
-  for reach in [Point { x: 600, y: slant }, Point { x: -slant, y: 600 }] {
-    division =
-      division.after(Stroke { from: middle.minus(reach), to: middle.plus(reach) }) else continue
-  }
-
-  plants = division.pieces.filter_map(piece => Plant.from_piece(piece.crown, plant.generation + 1))
-  ranked = plants.map(it => (Appraisal.of(it.crown).promise(), it))
-  ranked.sorted_by(it => -it.0).map(it => it.1)
 }
 
 fn ask_for_plants(edit game: Game) {

@@ -1,6 +1,10 @@
 import json
+import ./blade { Stroke }
+import ./division { Division }
 import ./game { Event }
 import ./helpers { game_with, settled, slab }
+import ./lattice { Point }
+import ./wishes { Appraisal }
 import ./replanting { leaves_you_a_plant, replanted, suggest_homes }
 
 fn after_years(take game: Game, years: Int) -> Game {

@@ -3,7 +3,7 @@ import widgets/dialog
 import ../art/crown_art { CrownArt }
 import ../art/crown_shapes { Frame }
 import ../rules/game { Garden }
-import ../rules/seasons { grams_to_share }
+import ../rules/tending { grams_to_share }
 import ../rules/village { Neighbor }
 import ../rules/wishes { Appraisal }
 import ../state/play

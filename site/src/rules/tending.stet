@@ -1,0 +1,153 @@
+// How the neighbors divide their own plants, and where the pieces go.
+import random { Rng }
+import ./blade { Stroke }
+import ./crown { Crown }
+import ./division { Division, are_apart, is_part_of, pieces_are_apart }
+import ./game { Game }
+import ./lattice { Point }
+import ./plant { Plant }
+import ./replanting { Home, plant_at }
+import ./sprouting { is_viable }
+import ./village { Neighbor }
+import ./wishes { Appraisal }
+
+// Neighbors won't divide a plant to share it until it weighs this much.
+pub const grams_to_share = 2000
+
+const steepest_slant = 600
+
+pub spec fn is_piece_of(piece: Plant, parent: Plant) -> Bool {
+  is_part_of(piece.crown, parent.crown)
+    and piece.age == 0
+    and piece.generation == parent.generation + 1
+}
+
+// Where this neighbor's spare piece would go: to you if your beds are bare, or else to a friend.
+spec fn home_for_spare(game: Game, neighbor: Neighbor) -> Home {
+  if game.beds.is_empty() { return :bed(1) }
+  if not game.keen.has(neighbor) { return :compost }
+  if nearest_bare_garden(game, neighbor) is some(friend) { :neighbor(friend) } else { :compost }
+}
+
+spec fn is_due(plant: Plant, spares_home: Home) -> Bool {
+  plant.crown.grams() >= if spares_home is :compost { 3000 } else { 2000 }
+}
+
+// Neighbors divide their own plants when they're crowded, or sooner if there's a reason to share.
+pub fn tend(edit game: Game, neighbor: Neighbor, edit rng: Rng) {
+  require game.gardens.has(neighbor)
+  spec parent = (old game).gardens[neighbor].plant
+  spec spares_home = home_for_spare(old game, neighbor)
+  claim if not is_due(parent, spares_home) { identical(game, old game) }
+
+  // The best piece stays, the next best is the spare, and the rest are composted. If none would
+  // sprout, the plant is left whole.
+  claim if is_due(parent, spares_home) {
+    any slant in -steepest_slant..=steepest_slant {
+      pieces = best_first(quartered(parent.crown, slant), parent.generation + 1)
+      identical(plant_at(game, :neighbor(neighbor)), some(pieces.first() else parent))
+        and (spares_home is :compost or identical(plant_at(game, spares_home), pieces.get(1)))
+    }
+  }
+
+  // Any other place that changes was bare, and has a piece that shares no root or bud with the one
+  // that's kept.
+  claim every home: Home {
+    if home != :neighbor(neighbor)
+        and not identical(plant_at(game, home), plant_at(old game, home)) {
+      home == spares_home
+        and plant_at(old game, home) is none
+        and plant_at(game, home) is some(spare)
+        and plant_at(game, :neighbor(neighbor)) is some(kept)
+        and is_piece_of(kept, parent)
+        and is_piece_of(spare, parent)
+        and are_apart(kept.crown, spare.crown)
+    }
+  }
+
+  plant = game.gardens[neighbor].plant
+  friend = if game.keen.has(neighbor) { nearest_bare_garden(game, neighbor) } else { none }
+  would_share = game.beds.is_empty() or friend is not none
+  if not plant.is_crowded() and not (would_share and plant.crown.grams() >= grams_to_share) {
+    return
+  }
+
+  slant = rng.between(-steepest_slant, steepest_slant)
+  pieces = best_first(quartered(plant.crown, slant), plant.generation + 1)
+  game.gardens[neighbor].plant = pieces.first() else return
+  spare = pieces.get(1) else return
+  if game.beds.is_empty() {
+    game.beds[1] = spare
+    game.note(:gave_back(neighbor))
+  } else if friend is some(to) {
+    game.give(spare, to, giver: neighbor)
+    game.keen.retain(other => other != neighbor)
+  }
+}
+
+fn nearest_bare_garden(game: Game, from: Neighbor) -> Neighbor? {
+  claim match result {
+    some(nearest) => not game.gardens.has(nearest)
+    none => every other: Neighbor { game.gardens.has(other) }
+  }
+
+  game.bare_gardens().sorted_by(other => other.place().squared_distance_to(from.place())).first()
+}
+
+// A neighbor makes two crossing cuts, with the same spade as yours and less care.
+fn quartered(crown: Crown, slant: Int) -> Division {
+  claim identical(result.whole.value, crown)
+
+  middle = crown.middle()
+  var division = Division(crown)
+  for reach in [Point { x: 600, y: slant }, Point { x: -slant, y: 600 }] {
+    division =
+      division.after(Stroke { from: middle.minus(reach), to: middle.plus(reach) }) else continue
+  }
+
+  division
+}
+
+// The pieces that will sprout, as plants.
+fn best_first(division: Division, generation: Size) -> List<Plant> {
+  claim every piece in division.pieces {
+    if is_viable(piece.crown) {
+      any plant in result { identical(plant.crown, piece.crown) }
+    }
+  }
+
+  claim every plant in result {
+    (any piece in division.pieces { identical(plant.crown, piece.crown) })
+      and plant.age == 0
+      and plant.generation == generation
+  }
+
+  claim every i, a in result {
+    every j, b in result { i == j or are_apart(a.crown, b.crown) }
+  }
+
+  proof pieces_are_apart(division)
+  var ranked = List<(Int, Plant)>()
+  for at, piece in division.pieces {
+    invariant every done in division.pieces[..at] {
+      if is_viable(done.crown) {
+        any it in ranked { identical(it.1.crown, done.crown) }
+      }
+    }
+
+    invariant every it in ranked {
+      (any done in division.pieces[..at] { identical(it.1.crown, done.crown) })
+        and it.1.age == 0
+        and it.1.generation == generation
+    }
+
+    invariant every i, a in ranked {
+      every j, b in ranked { i == j or are_apart(a.1.crown, b.1.crown) }
+    }
+
+    plant = Plant.from_piece(piece.crown, generation) else continue
+    ranked.push((Appraisal.of(piece.crown).promise(), plant))
+  }
+
+  ranked.sorted_by(it => -it.0).map(it => it.1)
+}
