@@ -3,7 +3,7 @@ import random { Rng }
 import ./game { Bed, Game, first_year }
 import ./plant { is_a_year_on }
 import ./replanting { Home, plant_at }
-import ./tending { tend }
+import ./tending { tend_gardens, was_tended }
 import ./village { Neighbor, smith }
 
 const most_plant_wishes = 3
@@ -17,15 +17,31 @@ const diary_length = 120
 
 // The same game always has the same next year, so reloading the page can't change one's luck.
 pub fn pass_year(edit game: Game) {
+  claim game.year == old game.year + 1
+
+  // Every plant grows or dies where it is, and then the neighbors divide theirs. So no living plant
+  // is replaced by someone else's, and none comes from nowhere.
+  claim any grown: Game {
+    (every home: Home { has_grown_at(home, grown, old game) })
+      and any donor: Neighbor { was_tended(game, grown, donor) }
+  }
+
   var rng = random.stream(game.seed, game.year)
   game.stalks = game.expected_stalks()
   game.year += 1
   grow_beds(edit game, edit rng)
   grow_gardens(edit game, edit rng)
-  for neighbor in game.gardens.keys() { tend(edit game, neighbor, edit rng) }
+  spec grown = game
+  tend_gardens(edit game, edit rng)
+  spec tended = game
   ask_for_plants(edit game)
   ask_for_a_pie(edit game, edit rng)
   game.diary.remove_range(0, max(0, game.diary.size - diary_length))
+  prove every home: Home { has_grown_at(home, grown, old game) }
+  prove identical(game.beds, tended.beds) and identical(game.gardens, tended.gardens)
+  prove every donor: Neighbor {
+    if was_tended(tended, grown, donor) { was_tended(game, grown, donor) }
+  }
 }
 
 // A plant here has had one year's growth, and has gone if that killed it. Bare soil stays bare.

@@ -81,6 +81,46 @@ test "a dead plant doesn't count toward the fifteen" {
   expect next.bare_gardens() == [:gwen] and next.finished_in is none
 }
 
+test "a frail plant dies in just the years when its own growth kills it" {
+  // It's too large to put on root, and there's rot beside its only bud.
+  frail = settled("# 1*" + "1 ".repeat(470))
+  var deaths = 0
+  for seed in 0..60 {
+    var rng = random.stream(seed, first_year)
+    expected = frail.next_year(edit rng)
+    deaths += Int(expected is none)
+    var at_home = Game { seed, beds: Map() }, next_door = Game { seed, beds: Map() }
+    at_home.beds[0] = frail
+    next_door.give(frail, :wren)
+    expect after_years(at_home, 1).beds.get(0) == expected
+    expect after_years(next_door, 1).gardens.has(:wren) == (expected is not none)
+  }
+
+  expect 0 < deaths < 60
+}
+
+test "a plant next door is divided in the spring that it becomes crowded" {
+  var game = game_with(slab)
+  game.give(settled(slab), :wren, giver: :pym)
+  expect after_years(game, 1).gardens[:wren].plant.generation == 0
+  garden = after_years(game, 2).gardens[:wren]
+  expect garden.plant.generation == 1 and garden.giver == Neighbor.pym and garden.since == 1987
+}
+
+test "two neighbors with the same nearest bare garden don't both plant it" {
+  var game = Game { ..game_with(slab), keen: [:okafor, :novak] }
+  for neighbor in [Neighbor.okafor, :novak, :sal] { game.give(settled(slab), neighbor) }
+  next = after_years(game, 1)
+  expect news(next) == [:passed_on(:okafor, :bram), :passed_on(:novak, :tanaka)]
+}
+
+test "the diary keeps its latest 120 entries" {
+  var game = game_with(slab)
+  for pieces in 0..130 { game.note(:divided(pieces, 0)) }
+  diary = after_years(game, 1).diary
+  expect diary.size == 120 and diary[0].event == :divided(10, 0)
+}
+
 test "a reloaded game has the same future" {
   game = after_years(game_with(slab), 2)
   reloaded = json.decode<Game>(json.encode(game))

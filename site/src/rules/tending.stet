@@ -16,7 +16,7 @@ pub const grams_to_share = 2000
 
 const steepest_slant = 600
 
-pub spec fn is_piece_of(piece: Plant, parent: Plant) -> Bool {
+spec fn is_piece_of(piece: Plant, parent: Plant) -> Bool {
   is_part_of(piece.crown, parent.crown)
     and piece.age == 0
     and piece.generation == parent.generation + 1
@@ -33,8 +33,119 @@ spec fn is_due(plant: Plant, spares_home: Home) -> Bool {
   plant.crown.grams() >= if spares_home is :compost { 3000 } else { 2000 }
 }
 
+// All that the neighbors may do in one spring. If you're brought a piece, it's from `donor`.
+pub spec fn was_tended(after: Game, before: Game, donor: Neighbor) -> Bool {
+  (every bed, plant in before.beds { identical(after.beds.get(bed), some(plant)) })
+    and (every owner, garden in before.gardens {
+      after.gardens.get(owner) is some(now) and is_what_they_keep(now.plant, garden.plant)
+    })
+    and are_gifts_accounted_for(after, before, donor)
+}
+
+// A neighbor keeps a piece of their own plant, or else all of it. A crowded one is only left whole
+// if their cuts would have left nothing to sprout.
+spec fn is_what_they_keep(kept: Plant, parent: Plant) -> Bool {
+  is_piece_of(kept, parent)
+    or (identical(kept, parent) and (parent.crown.grams() < 3000 or could_be_ruined(parent.crown)))
+}
+
+spec fn could_be_ruined(crown: Crown) -> Bool {
+  any slant in -steepest_slant..=steepest_slant {
+    every piece in quartered(crown, slant).pieces { not is_viable(piece.crown) }
+  }
+}
+
+// Each new plant is a neighbor's spare piece, and no two are from the same neighbor. So no root or
+// bud is in two places.
+spec fn are_gifts_accounted_for(after: Game, before: Game, donor: Neighbor) -> Bool {
+  (every home: Home {
+    if is_newly_planted(home, after, before) {
+      giver_to(home, after, donor) is some(giver) and is_spare_from(giver, home, after, before)
+    }
+  })
+    and every a: Home {
+      every b: Home {
+        if a != b and is_newly_planted(a, after, before) and is_newly_planted(b, after, before) {
+          giver_to(a, after, donor) != giver_to(b, after, donor)
+        }
+      }
+    }
+}
+
+spec fn is_newly_planted(home: Home, after: Game, before: Game) -> Bool {
+  plant_at(before, home) is none and plant_at(after, home) is not none
+}
+
+spec fn giver_to(home: Home, game: Game, donor: Neighbor) -> Neighbor? {
+  if home is :neighbor(owner) { game.gardens.get(owner)?.giver } else { donor }
+}
+
+// What grows here and what the giver has kept are separate pieces of the plant that the giver had.
+spec fn is_spare_from(giver: Neighbor, home: Home, after: Game, before: Game) -> Bool {
+  before.gardens.get(giver) is some(had)
+    and after.gardens.get(giver) is some(has)
+    and plant_at(after, home) is some(spare)
+    and is_piece_of(has.plant, had.plant)
+    and is_piece_of(spare, had.plant)
+    and are_apart(has.plant.crown, spare.crown)
+}
+
+pub fn tend_gardens(edit game: Game, edit rng: Rng) {
+  claim any donor: Neighbor { was_tended(game, old game, donor) }
+
+  spec var donor = Neighbor.okafor
+  owners = game.gardens.keys()
+  for at, neighbor in owners {
+    invariant every bed, plant in (old game).beds { identical(game.beds.get(bed), some(plant)) }
+    invariant every owner, garden in (old game).gardens {
+      game.gardens.get(owner) is some(now)
+        and if owners[..at].has(owner) {
+          is_what_they_keep(now.plant, garden.plant)
+        } else {
+          identical(now, garden)
+        }
+    }
+
+    invariant are_gifts_accounted_for(game, old game, donor)
+    invariant every home: Home {
+      if is_newly_planted(home, game, old game) {
+        giver_to(home, game, donor) is some(giver) and owners[..at].has(giver)
+      }
+    }
+
+    spec earlier_donor = donor
+    spec donor = if game.beds.is_empty() { neighbor } else { donor }
+    spec earlier = game
+    prove not owners[..at].has(neighbor)
+    prove identical(game.gardens.get(neighbor), (old game).gardens.get(neighbor))
+    tend(edit game, neighbor, edit rng)
+    prove every home: Home {
+      if is_newly_planted(home, game, earlier) {
+        giver_to(home, game, donor) == neighbor and is_spare_from(neighbor, home, game, old game)
+      }
+    }
+
+    prove every home: Home {
+      if is_newly_planted(home, earlier, old game) {
+        giver_to(home, game, donor) == giver_to(home, earlier, earlier_donor)
+          and identical(plant_at(game, home), plant_at(earlier, home))
+      }
+    }
+
+    prove every home: Home {
+      if is_newly_planted(home, earlier, old game) {
+        giver_to(home, game, donor) is some(giver)
+          and giver != neighbor
+          and is_spare_from(giver, home, game, old game)
+      }
+    }
+  }
+
+  prove was_tended(game, old game, donor)
+}
+
 // Neighbors divide their own plants when they're crowded, or sooner if there's a reason to share.
-pub fn tend(edit game: Game, neighbor: Neighbor, edit rng: Rng) {
+fn tend(edit game: Game, neighbor: Neighbor, edit rng: Rng) {
   require game.gardens.has(neighbor)
   spec parent = (old game).gardens[neighbor].plant
   spec spares_home = home_for_spare(old game, neighbor)
@@ -50,18 +161,19 @@ pub fn tend(edit game: Game, neighbor: Neighbor, edit rng: Rng) {
     }
   }
 
-  // Any other place that changes was bare, and has a piece that shares no root or bud with the one
-  // that's kept.
+  claim game.gardens.get(neighbor) is some(now) and is_what_they_keep(now.plant, parent)
+
+  // No other plant is touched, and a new one shares no root or bud with the piece that's kept.
+  claim every bed, plant in (old game).beds { identical(game.beds.get(bed), some(plant)) }
+  claim every owner, garden in (old game).gardens {
+    owner == neighbor or identical(game.gardens.get(owner), some(garden))
+  }
+
   claim every home: Home {
-    if home != :neighbor(neighbor)
-        and not identical(plant_at(game, home), plant_at(old game, home)) {
+    if is_newly_planted(home, game, old game) {
       home == spares_home
-        and plant_at(old game, home) is none
-        and plant_at(game, home) is some(spare)
-        and plant_at(game, :neighbor(neighbor)) is some(kept)
-        and is_piece_of(kept, parent)
-        and is_piece_of(spare, parent)
-        and are_apart(kept.crown, spare.crown)
+        and giver_to(home, game, neighbor) == neighbor
+        and is_spare_from(neighbor, home, game, old game)
     }
   }
 
