@@ -1,3 +1,7 @@
+import ./lattice { Point }
+
+const first_release: [u8] = embed "saves/first_release.json"
+
 test "a pie takes twelve stalks, and can't be baked twice" {
   var game = Game { ..Game(1), stalks: 30 }
   expect game.bake_for(:okafor) and game.stalks == 18 and game.keen == [:okafor]
@@ -19,4 +23,17 @@ test "the game is finished when the last garden is planted" {
   }
 
   expect game.finished_in == 2002
+}
+
+test "a game that the first release saved is still read as it was" {
+  game = json.decode<Game>(first_release.utf8_lossy())
+  crown = game.beds[0].crown
+  expect (crown.grams(), crown.rot_grams(), crown.wood_grams(), crown.living_buds())
+    == (3010, 440, 470, 6)
+  expect crown.middle() == Point { x: -97, y: 172 }
+    and game.beds[1].crown.middle() == Point { x: 186, y: 14 }
+  expect game.gardens.map((owner, it) => (owner, it.plant.crown.grams()))
+    == [(:okafor, 1920), (:wren, 1570)]
+  expect (game.year, game.stalks, game.beds[1].age, game.beds[1].generation) == (1989, 16, 2, 1)
+  expect json.decode<Game>(json.encode(game)) == game
 }
