@@ -30,7 +30,7 @@ fn stalks_of(plant: Plant) -> List<Stalk> {
   vigor = if plant.age == 0 { 0.45 } else { min(0.62 + 0.14 * F64(plant.age), 1.0) }
   leafiness = if plant.is_crowded() { 0.66 } else { 0.8 }
   stalks = List.filled_by(count, i => {
-    chance = Spot { column: i, row: plant.crown.cells.size }
+    chance = Spot { column: 2 * i, row: 2 * plant.crown.cells.size }
     across = (F64(i) + 0.5) / F64(count) * 2.0 - 1.0
     tilt = across * 0.85 + (noise(chance, 1) - 0.5) * 0.2
     row_length = if i % 2 == 0 { 118.0 } else { 76.0 }

@@ -6,7 +6,7 @@ fn loops_of(picture: Str) -> List<List<Corner>> { loops_around(Set.of(drawn(pict
 test "there's a loop for each lump and for each hole" {
   expect loops_of("1").map(corners => corners.size) == [6]
   expect loops_of("1 1   1").map(corners => corners.size) == [10, 6]
-  expect loops_of(" 1 1\n1   1\n 1 1").map(corners => corners.size).sorted() == [6, 18]
+  expect loops_of("  1 1\n 1   1\n  1 1").map(corners => corners.size).sorted() == [6, 18]
 }
 
 test "both sides of a cut are drawn on the line that was cut" {

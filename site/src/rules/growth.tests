@@ -12,7 +12,7 @@ test "root ages by a year, and is wood after its sixth" {
 }
 
 test "rot takes root that it surrounds" {
-  next = a_year_on(drawn(" # #\n# 1 #\n # #"), seed: each(0..8))
+  next = a_year_on(drawn("  # #\n # 1 #\n  # #"), seed: each(0..8))
   expect next.rot_grams() == 70
 }
 

@@ -3,7 +3,13 @@
 
 // A place on the honeycomb. Cells in a row are two columns apart, and each row is shifted by one
 // column from the last.
-pub data Spot { column: Int, row: Int }
+pub data Spot { column: Int, row: Int } where column.floor_mod(2) == row.floor_mod(2)
+
+// This is none if the place falls between two cells.
+pub fn Spot.at(column: Int, row: Int) -> Spot? {
+  if column.floor_mod(2) != row.floor_mod(2) { return none }
+  Spot { column, row }
+}
 
 // A place on the bench, where neighboring cells are about 20 apart.
 pub data Point { x: Int, y: Int }

@@ -1,7 +1,7 @@
 // A crown written as rows of text, which is how it's saved and how the tests draw one.
 //
-//      0 1*1
-//     1 = # 2x
+//     0 1*1
+//      1 = # 2x
 //
 // A digit is root of that age, = is wood and # is rot. A * after it is a living bud, and an x is a
 // dead one.
@@ -51,17 +51,18 @@ pub fn Sketch.of(crown: Crown) -> Sketch {
   Sketch { left, top, rows }
 }
 
-// This is none if there's a mark that means nothing, or a bud with no cell under it.
+// This is none if there's a mark that means nothing, a cell that's off the honeycomb, or a bud with
+// no cell under it.
 pub fn Sketch.crown(self) -> Crown? {
   var crown = Crown()
   for down, row in @rows {
     for across, mark in row.bytes {
       if mark is '*' | 'x' {
-        spot = Spot { column: @left + across - 1, row: @top + down }
+        spot = try Spot.at(@left + across - 1, @top + down)
         if not crown.cells.has(spot) { return none }
         crown.set_bud(spot, if mark == '*' { :living } else { :dead })
       } else if mark != ' ' {
-        crown.set_cell(Spot { column: @left + across, row: @top + down }, try tissue_marked(mark))
+        crown.set_cell(try Spot.at(@left + across, @top + down), try tissue_marked(mark))
       }
     }
   }
