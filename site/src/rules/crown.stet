@@ -1,5 +1,5 @@
 // A crown, or a piece of one: the mass beneath the stalks, with the buds that sit on it.
-import ./lattice { Point, Spot, in_reading_order }
+import ./lattice { Point, Spot, comes_before, in_reading_order }
 
 pub const grams_per_cell = 10
 
@@ -26,7 +26,14 @@ pub fn Crown.set_bud(edit self, spot: Spot, bud: Bud) {
 
 pub fn Crown.remove_bud(edit self, spot: Spot) { @buds.swap_remove(spot) }
 
-pub fn Crown.spots(self) -> List<Spot> { in_reading_order(@cells.keys()) }
+pub fn Crown.spots(self) -> List<Spot> {
+  claim every spot: Spot { result.has(spot) == @cells.has(spot) }
+  claim every later in 0..result.size {
+    every earlier in 0..later { comes_before(result[earlier], result[later]) }
+  }
+
+  in_reading_order(@cells.keys())
+}
 
 pub fn Crown.grams(self) -> Int { @cells.size * grams_per_cell }
 

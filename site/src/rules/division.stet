@@ -105,8 +105,20 @@ pub fn Division.after(self, stroke: Stroke) -> Division? {
         == holding_bud(@pieces[..at], spot) + Int(@destroyed.has(spot))
     }
 
+    prove every spot: Spot {
+      holding_bud(@pieces[..at + 1], spot)
+        == holding_bud(@pieces[..at], spot) + Int(piece.crown.buds.has(spot))
+    }
+
+    prove every spot: Spot { not (piece.crown.buds.has(spot) and destroyed.has(spot)) }
+
     if piece.is_under(stroke) {
-      pieces.append(piece.cut(stroke, edit destroyed))
+      parts = piece.cut(stroke, edit destroyed)
+      prove every spot: Spot {
+        holding_bud(pieces + parts, spot) == holding_bud(pieces, spot) + holding_bud(parts, spot)
+      }
+
+      pieces.append(parts)
     } else {
       pieces.push(piece)
     }
@@ -172,6 +184,7 @@ fn lumps(crown: Crown, offset: Point, faces: [Stroke]) -> List<Piece> {
 
     spots = rest.spots()
     (lump, others) = rest.split(Set.of(patch_around(spots[0], Set.of(spots))))
+    prove is_part_of(lump, crown) and is_part_of(others, crown)
     pieces.push(Piece { crown: lump, offset, faces })
     rest = others
   }

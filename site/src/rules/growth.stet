@@ -80,8 +80,14 @@ pub fn grown(before: Crown, edit rng: Rng) -> Crown {
 
   var crown = a_year_older(before, edit rng)
   added = new_root(before, edit rng)
-  for spot in added { crown.set_cell(spot, :root(0)) }
+  for at, spot in added {
+    invariant has_aged(crown, before) and has_gained(crown, before, added[..at])
+
+    crown.set_cell(spot, :root(0))
+  }
+
   start_rot(edit crown, edit rng)
+  prove has_aged(crown, before)
   renew_buds(edit crown, edit rng)
   prove has_gained(crown, before, added)
   crown
@@ -193,13 +199,21 @@ fn add_knob(edit added: Set<Spot>, crown: Crown, bud: Spot, aim: Point) {
       added.keys().has(it) == (earlier.keys().has(it) or it == spot)
     }
 
-    prove every it in edge { borders(it, crown, added.keys()) }
+    prove every it in edge { borders(it, crown, added.keys()) } by {
+      still_borders(it, crown, earlier.keys(), added.keys())
+    }
+
     prove every it: Spot {
       if touches(spot, it) { borders(it, crown, added.keys()) }
     }
 
     edge.extend(free_around(spot, crown, added))
   }
+}
+
+proof fn still_borders(spot: Spot, crown: Crown, fewer: [Spot], more: [Spot]) {
+  require borders(spot, crown, fewer) and every it in fewer { more.has(it) }
+  claim borders(spot, crown, more)
 }
 
 fn free_around(spot: Spot, crown: Crown, added: Set<Spot>) -> List<Spot> {

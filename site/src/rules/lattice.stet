@@ -32,6 +32,10 @@ pub fn in_reading_order(spots: [Spot]) -> List<Spot> {
   spots.sorted_by(spot => (spot.row, spot.column))
 }
 
+pub spec fn comes_before(a: Spot, b: Spot) -> Bool {
+  a.row < b.row or (a.row == b.row and a.column + 2 <= b.column)
+}
+
 pub spec fn touches(a: Spot, b: Spot) -> Bool {
   (across, down) = ((a.column - b.column).abs(), (a.row - b.row).abs())
   (across == 2 and down == 0) or (across == 1 and down == 1)

@@ -3,8 +3,8 @@ import json { Json }
 import random { Rng }
 import ./crown { Crown }
 import ./growth { grew_from, grown, grown_with, is_crowded }
-import ./sketch { Sketch }
-import ./sprouting { can_sprout, fed_buds, is_viable }
+import ./sketch { Sketch, reads_back }
+import ./sprouting { can_sprout, equal_crowns_sprout_alike, fed_buds, is_viable }
 
 pub type Plant {
   pub readonly crown: Crown,
@@ -84,4 +84,20 @@ pub Plant is StandIn {
     plant = try Plant.from_piece(try saved.sketch.crown(), saved.generation)
     Plant { ..plant, age: saved.age }
   }
+}
+
+// A plant that's saved has the same crown, age and generation when it's loaded.
+pub proof fn saved_plant_reads_back(plant: Plant) {
+  claim if plant.stand_in() returns saved {
+    if Plant.from_stand_in(saved) returns again { again == plant }
+  }
+
+  if plant.stand_in() returns saved {
+    reads_back(saved.sketch, plant.crown)
+    if saved.sketch.crown() returns some(crown) { equal_crowns_sprout_alike(plant.crown, crown) }
+  }
+}
+
+pub proof fn saved_text_reads_back(saved: SavedPlant) {
+  claim json.try_decode<SavedPlant>(json.encode(saved)) == saved
 }

@@ -160,6 +160,7 @@ fn played_by_luck(seed: Int) -> Game {
 
     for neighbor in copy game.wanting_pies { _ = game.bake_for(neighbor) }
     pass_year(edit game)
+    expect json.try_decode<Game>(json.encode(game)) == game
     expect game.wanting_plants.all(neighbor => not game.gardens.has(neighbor))
   }
 

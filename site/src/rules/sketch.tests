@@ -14,6 +14,11 @@ test "a crown reads back from its sketch" (changes: List<Change>) {
   expect Sketch.of(crown).crown() == crown
 }
 
+test "a crown reads back from above and left of where it began, with an empty row in it" {
+  sketch = Sketch { left: -7, top: -3, rows: ["    5x  #*", "", "0*1 =x"] }
+  expect sketch.crown().map(crown => Sketch.of(crown)) == sketch
+}
+
 test "a sketch that makes no sense is refused" {
   for row in ["1 ?", "1  *", "*", "9"] { expect Sketch { rows: [row] }.crown() is none }
 }

@@ -61,6 +61,18 @@ proof fn patch_is_largest(patch: [Spot], allowed: Set<Spot>, run: [Spot]) {
   pigeonhole(run, spot => spot, patch)
 }
 
+// Equal crowns can still have their cells in different orders, as they do after a reload.
+pub proof fn equal_crowns_sprout_alike(a: Crown, b: Crown) {
+  require a == b and is_viable(a)
+  claim is_viable(b)
+
+  prove every bud, _ in a.buds {
+    every roots: List<Spot> {
+      if feeds(a, bud, roots) { feeds(b, bud, roots) }
+    }
+  }
+}
+
 pub fn fed_buds(crown: Crown) -> List<Spot> {
   in_reading_order(crown.buds.keys().filter(bud => is_fed(crown, bud)))
 }
