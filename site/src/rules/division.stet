@@ -79,7 +79,9 @@ fn Piece.is_struck_at(self, spot: Spot, stroke: Stroke) -> Bool {
 
 // What's left after one more cut, or none if that wouldn't part anything.
 pub fn Division.after(self, stroke: Stroke) -> Division? {
-  claim if result is some(next) { identical(next.whole, @whole) }
+  claim if result is some(next) {
+    identical(next.whole, @whole) and next.cuts == @cuts + 1 and next.pieces.size > @pieces.size
+  }
 
   // A bud is destroyed by the blade, and by nothing else.
   claim if result is some(next) {

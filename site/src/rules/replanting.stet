@@ -3,6 +3,7 @@ import ./crown { Crown }
 import ./division { Division }
 import ./game { Bed, Game, Garden, bed_count }
 import ./plant { Plant }
+import ./sprouting { is_viable }
 import ./village { Neighbor }
 import ./wishes { Appraisal }
 
@@ -18,16 +19,48 @@ pub spec fn plant_at(game: Game, home: Home) -> Plant? {
   }
 }
 
+// The division is of the crown that's in this bed, which has had a year to settle.
+spec fn is_division_of(division: Division, game: Game, lifted: Bed) -> Bool {
+  game.beds.get(lifted) is some(plant)
+    and plant.crown == division.whole.value
+    and plant.age > 0
+    and division.cuts != 0
+}
+
+// The piece will sprout, and if it's going to a neighbor, they've asked for such a piece.
+spec fn suits(piece: Crown, home: Home, game: Game) -> Bool {
+  is_viable(piece)
+    and if home is :neighbor(neighbor) {
+      game.wanting_plants.has(neighbor) and neighbor.wish.is_met_by(Appraisal.of(piece))
+    }
+}
+
+// Each piece is composted, or has a bare place to itself that it suits.
+spec fn is_fair(homes: [Home], division: Division, game: Game, lifted: Bed) -> Bool {
+  every i, home in homes {
+    home is :compost
+      or (suits(division.pieces[i].crown, home, game)
+        and (home == :bed(lifted) or plant_at(game, home) is none)
+        and not homes[..i].has(home))
+  }
+}
+
 // Ends a division by sending each piece to the home at the same place in `homes`.
 pub fn replanted(game: Game, lifted: Bed, division: Division, homes: [Home]) -> Game {
   require homes.size == division.pieces.size
+
+  // A fair plan is accepted, and no other.
+  claim succeeds
+    == (is_division_of(division, game, lifted) and is_fair(homes, division, game, lifted))
 
   // Each piece that isn't composted grows where it was sent, in just the shape that it was cut.
   claim if succeeds {
     every i, home in homes {
       home is :compost
         or (plant_at(result, home) is some(plant)
-          and identical(plant.crown, division.pieces[i].crown))
+          and identical(plant.crown, division.pieces[i].crown)
+          and plant.age == 0
+          and plant.generation == game.beds[lifted].generation + 1)
     }
   }
 
@@ -55,6 +88,19 @@ pub fn replanted(game: Game, lifted: Bed, division: Division, homes: [Home]) -> 
   if division.cuts == 0 { fail Refusal.uncut }
   next.note(:divided(division.pieces.size, division.living_buds_lost()))
   for i, home in homes {
+    invariant is_fair(homes[..i], division, game, lifted)
+    invariant every other: Home {
+      other is :compost
+        or (plant_at(next, other) is none)
+          == ((other == :bed(lifted) or plant_at(game, other) is none)
+            and not homes[..i].has(other))
+    }
+
+    invariant every other: Neighbor {
+      homes[..i].has(:neighbor(other))
+        or next.wanting_plants.has(other) == game.wanting_plants.has(other)
+    }
+
     settle(edit next, division.pieces[i].crown, parent.generation + 1, home)
   }
 
@@ -66,6 +112,15 @@ fn settle(edit game: Game, piece: Crown, generation: Size, home: Home) {
     plant_at(old game, home) is none
       and plant_at(game, home) is some(plant)
       and identical(plant.crown, piece)
+      and plant.age == 0
+      and plant.generation == generation
+  }
+
+  claim succeeds
+    == (home is :compost or (plant_at(old game, home) is none and suits(piece, home, old game)))
+  claim every other: Neighbor {
+    home == :neighbor(other)
+      or game.wanting_plants.has(other) == (old game).wanting_plants.has(other)
   }
 
   claim every other: Home {

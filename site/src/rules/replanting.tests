@@ -41,6 +41,14 @@ test "a plan that breaks a rule is refused" {
   expect replanted(game, 1, Division(cut.whole), [:bed(1)]) fails Refusal.uncut
 }
 
+test "cuts made on one crown can't be planted from another bed" {
+  var game = game_with(slab)
+  game.beds[2] = settled(slab.replace("#", "1"))
+  plan: List<Home> = [:bed(0), :compost, :compost, :compost]
+  expect replanted(game, 2, quartered(game), plan) fails Refusal.not_that_crown
+  expect replanted(game, 0, quartered(game), plan) fails Refusal.not_that_crown
+}
+
 test "one division can't be planted twice" {
   game = game_with(slab)
   plan: List<Home> = [:bed(1), :compost, :compost, :compost]
