@@ -2,9 +2,14 @@ import widgets/dialog
 import widgets/toasts
 import ./art/crown_art { ArtSupplies }
 import ./state/cutting
+import ./state/play
 import ./views/bench { BenchScreen }
 import ./views/garden { GardenScreen }
 import ./views/masthead { Masthead }
+
+// The saved game changes only by a year, a planting, a pie or a fresh start, so no other handler
+// can go around their rules.
+claim never uses Storage.set except [play.pass_year, play.replant, play.bake_for, play.start_over]
 
 view Page() {
   <div class="app light">

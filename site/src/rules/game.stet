@@ -115,6 +115,7 @@ pub fn Game.bake_for(edit self, neighbor: Neighbor) -> Bool {
   }
 
   claim if not result { identical(self, old self) }
+  claim identical(@beds, old @beds) and identical(@gardens, old @gardens)
 
   if not @wanting_pies.has(neighbor) or @stalks < stalks_per_pie { return false }
   @stalks -= stalks_per_pie
