@@ -1,4 +1,4 @@
-import ./helpers { Change, block_with, drawn }
+import ./helpers { Change, block_with, drawn, slab }
 
 fn line(x1: Int, y1: Int, x2: Int, y2: Int) -> Stroke {
   Stroke { from: Point { x: x1, y: y1 }, to: Point { x: x2, y: y2 } }
@@ -47,6 +47,38 @@ test "a piece is cut where it lies, after it has been pushed aside" {
   expect division.pieces.map(piece => piece.offset.x).sorted() == [-25, 25]
   expect division.then(down_at(325)).destroyed.size == 1
   expect division.then(down_at(300)).destroyed.is_empty()
+}
+
+test "pieces are pushed apart up and down too" {
+  var division = Division(drawn(slab)).then(line(-50, 76, 400, 76))
+  division.spread_out()
+  expect division.pieces.map(piece => piece.offset.y) == [-10, 10]
+}
+
+test "a dead bud that's struck isn't counted as a loss" {
+  division = Division(drawn("1 1*1\n 1 1\n1 1x1")).then(down_at(25))
+  expect division.destroyed.size == 2 and division.living_buds_lost() == 1
+}
+
+test "one cut across the largest of crowns makes just two pieces" {
+  rows = "1 ".repeat(25) + "\n" + " 1".repeat(25) + "\n"
+  expect Division(drawn(rows.repeat(10))).then(down_at(45)).weights() == [500, 4500]
+}
+
+test "cells that touch are parted just when a cut goes between them" (
+  changes: List<Change>,
+  ends: (u8, u8, u8, u8),
+) {
+  (crown, stroke) = (block_with(changes), line(ends.0, ends.1, ends.2, ends.3))
+  division = Division(crown).after(stroke) else return
+  for piece in division.pieces {
+    for spot, _ in piece.crown.cells {
+      for next in spot.neighbors().filter(it => crown.cells.has(it)) {
+        is_same_side = (stroke.lean(spot.center()) < 0) == (stroke.lean(next.center()) < 0)
+        expect piece.crown.cells.has(next) == is_same_side
+      }
+    }
+  }
 }
 
 test "each piece is one lump, on one side of each of its cuts" (

@@ -114,6 +114,8 @@ pub fn Game.bake_for(edit self, neighbor: Neighbor) -> Bool {
     @stalks == old @stalks - stalks_per_pie and not @wanting_pies.has(neighbor)
   }
 
+  claim every other in old @wanting_pies { other == neighbor or @wanting_pies.has(other) }
+
   claim if not result { identical(self, old self) }
   claim identical(@beds, old @beds) and identical(@gardens, old @gardens)
 

@@ -14,6 +14,11 @@ test "the smith's first pie earns a fourth cut" {
   expect game.bake_for(smith) and game.cuts_allowed() == 4 and game.keen.is_empty()
 }
 
+test "the smith's second pie earns a plant passed on, like anyone's" {
+  var game = Game { ..Game(1), wanting_pies: [:wren, smith], has_ground_spade: true }
+  expect game.bake_for(smith) and game.keen == [smith] and game.wanting_pies == [:wren]
+}
+
 test "the game is finished when the last garden is planted" {
   var game = Game(1)
   for neighbor in Neighbor.all {

@@ -72,3 +72,26 @@ test "rot starts in about four crowns out of ten, or nine if they're crowded" {
     expect fewest <= rotten <= most
   }
 }
+
+test "beside one rotten cell, root rots about one year in five, and wood three in ten" {
+  // The rest of the row is there so that a fresh outbreak seldom lands on the cell that's watched.
+  for (tissue, fewest, most) in [("1", 165, 240), ("=", 265, 345)] {
+    crown = drawn("# {tissue} " + "= ".repeat(60))
+    rotted =
+      List.filled_by(1000, seed => a_year_on(crown, seed: seed).cells[Spot { column: 2, row: 0 }])
+    expect fewest <= rotted.count(it => it is :rot) <= most
+  }
+}
+
+test "each fed bud gets a knob of its own, and a starved bud gets none" {
+  row = "1*" + "1 ".repeat(60) + "1*= = " + "= ".repeat(30) + "1*1 1"
+  added = a_year_on(drawn(row), seed: each(0..6)).cells.keys().filter(spot => spot.row != 0)
+  expect added.any(spot => spot.column < 20) and added.any(spot => spot.column > 100)
+  expect added.all(spot => spot.column < 150)
+}
+
+test "a new bud has healthy root all round it" {
+  next =
+    a_year_on(drawn(slab.replace("1", "0").replace("*", " ").replace("x", " ")), seed: each(0..12))
+  expect next.buds.all((spot, _) => spot.neighbors().all(it => next.is_healthy_at(it)))
+}

@@ -30,6 +30,10 @@ test "a plant gives no stalks in its first year, two a bud after that, and one i
   expect Plant { ..planted("1*1 1 1 1*" + "1 ".repeat(295)), age: 1 }.stalks() == 2
 }
 
+test "a starved bud gives no stalks" {
+  expect Plant { ..planted("1*1 # 1*" + "1 ".repeat(40)), age: 1 }.stalks() == 2
+}
+
 test "Gran's clump is one crowded lump, whatever the seed" {
   var rng = random.new(each(0..12))
   plant = Plant.heirloom(edit rng)

@@ -18,6 +18,7 @@ test "each piece goes to its home, as the next generation" {
   next = replanted(game, 1, quartered(game), [:bed(0), :compost, :neighbor(:wren), :compost])
   expect next.beds.keys() == [0] and next.beds[0].crown.rot_grams() == 20
   expect next.gardens.keys() == [:wren] and next.gardens[:wren].plant.generation == 1
+  expect next.gardens[:wren].giver is none
   expect next.wanting_plants == [:okafor, :lindqvist]
   expect not next.can_lift(0)
 }
@@ -64,6 +65,11 @@ test "the suggested plan keeps you one piece before it pleases everyone" {
 
   game.beds[0] = settled(slab)
   expect suggest_homes(game, 1, appraisals(game)).count(home => home is :neighbor(_)) == 3
+}
+
+test "the suggested plan fills your beds with the best pieces first" {
+  game = Game { ..game_with(slab), wanting_plants: [] }
+  expect suggest_homes(game, 1, appraisals(game)) == [:bed(1), :compost, :bed(0), :bed(2)]
 }
 
 type Quarter = Int where 0 <= it < 4

@@ -21,6 +21,18 @@ test "the summer's picking replaces last year's stalks" {
   expect game.year == 1988 and game.stalks == 8
 }
 
+test "the stalks come from all of your beds, and from nobody else's" {
+  var game = game_with(slab)
+  game.beds[0] = settled("1*" + "1 ".repeat(40))
+  game.give(settled(slab), :wren)
+  expect after_years(game, 1).stalks == 10
+}
+
+test "each year has luck of its own" {
+  game = game_with(slab)
+  expect after_years(Game { ..game, year: 1990 }, 1).beds != after_years(game, 1).beds
+}
+
 test "more neighbors ask as others are served" {
   var game = game_with(slab)
   game.give(settled(slab), :wren)
@@ -43,6 +55,18 @@ test "the smith asks for his pie in the fourth spring" {
   expect after_years(game_with(slab), 3).wanting_pies == [:okafor, :bram]
 }
 
+test "the smith asks once, and not after he has ground your spade" {
+  game = Game { ..game_with(slab), year: 1995, wanting_pies: [] }
+  expect after_years(game, 2).wanting_pies == [:bram]
+  expect after_years(Game { ..game, has_ground_spade: true }, 1).wanting_pies.is_empty()
+}
+
+test "no more than two ask for a pie at once" {
+  var game = game_with(slab)
+  for neighbor in [Neighbor.pym, :wren, :sal] { game.give(settled(slab), neighbor) }
+  expect after_years(game, 4).wanting_pies.size == 2
+}
+
 test "a neighbor with a plant asks for a pie, unless they owe a plant for the last" {
   var game = Game { ..game_with(slab), wanting_pies: [], keen: [:pym] }
   for neighbor in [Neighbor.pym, :wren] { game.give(settled("1*" + "1 ".repeat(40)), neighbor) }
@@ -53,6 +77,7 @@ test "if you lose your last plant, a neighbor brings a piece back" {
   var game = Game { ..Game(1), beds: Map() }
   expect game.has_died_out()
   game.give(settled(slab), :wren)
+  expect not game.has_died_out()
   later = after_years(game, 1)
   expect later.beds[1].generation == 1 and later.diary.any(it => it.event == :gave_back(:wren))
 }

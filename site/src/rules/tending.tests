@@ -63,6 +63,11 @@ test "a plant is left whole if no piece of it would sprout" {
   expect tended(game) == game
 }
 
+test "a neighbor doesn't always cut the same way" {
+  game = next_door(slab_of(3000))
+  expect tended(game, seed: 1).gardens != tended(game, seed: 2).gardens
+}
+
 test "a neighbor's two cuts make four pieces of about the same weight" {
   division = quartered(settled(slab_of(2880)).crown, each(-600, -250, 0, 400, 600))
   expect division.cuts == 2 and division.pieces.size == 4

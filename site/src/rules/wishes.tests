@@ -30,3 +30,9 @@ test "a bud counts toward a wish only if it has root enough" {
   expect met_by("1*1*1*" + "1 ".repeat(116) + "=")
     == [:anything, :clean, :pair, :hefty, :clean_pair, :big_pair, :showpiece]
 }
+
+test "Old Mr Finch takes 700 g, and counts a starved bud as a second one" {
+  expect met_by("1*" + "1 ".repeat(69)).has(:lone_bud)
+  expect not met_by("1*" + "1 ".repeat(68)).has(:lone_bud)
+  expect not met_by("1*" + "1 ".repeat(69) + "= 1*").has(:lone_bud)
+}
