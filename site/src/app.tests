@@ -66,6 +66,14 @@ test "starting over asks first, and drops a crown that's lifted" {
   expect tab.texts(css("header dd"))[0] == "1987" and not tab.is_visible("3 cuts left")
 }
 
+test "starting over gives a different clump" {
+  tab = open_tab("/")
+  first_clump = tab.texts(css(".bed .caption"))
+  tab.click("Start over")
+  tab.click("Start again")
+  expect tab.texts(css(".bed .caption")) != first_clump
+}
+
 test "a save that can't be read gives a new game" {
   tab = open_tab("/")
   tab.store(:local, "rhubarb", `{"seed": 1, "beds": [[7, {}]]}`)

@@ -59,6 +59,13 @@ test "away from old rot, a year starts at most one small patch" (changes: List<C
     or after.spots().any(start => fresh.all(it => it == start or start.neighbors().has(it)))
 }
 
+test "a fresh patch of rot is about four cells" {
+  clean = drawn(slab.replace("#", "1"))
+  patches =
+    List.filled_by(100, seed => a_year_on(clean, seed: seed).rot_grams()).filter(it => it > 0)
+  expect 35 <= patches.sum() / patches.size <= 50
+}
+
 fn is_by_rot(crown: Crown, spot: Spot) -> Bool {
   crown.cells.get(spot) is some(:rot)
     or spot.neighbors().any(next => crown.cells.get(next) is some(:rot))

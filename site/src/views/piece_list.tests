@@ -1,5 +1,6 @@
 import test_tabs { BrowserTab, css, open_tab }
-import ../page_helpers { cut, lift_slab, quarter }
+import ../page_helpers { cut, lift_from, lift_slab, quarter }
+import ../rules/helpers { game_with, settled, slab }
 
 with test_tabs
 
@@ -69,4 +70,30 @@ test "a crown can't be divided in two tabs at once" {
   first.click("Plant the pieces")
   expect second.is_visible("The garden changed in another tab, so the crown was put back.")
   expect second.texts(css(".bed h3")) == ["Bare soil", "Just in, 400 g", "Bare soil"]
+}
+
+fn compost_everything(tab: BrowserTab) {
+  for letter in ["A", "C", "D"] { tab.type("Home for piece {letter}", "Compost") }
+  tab.click("Plant the pieces")
+}
+
+test "composting it all is called the end only if it grows nowhere else" {
+  is_next_door = each(false, true)
+  var game = game_with(slab)
+  if is_next_door { game.give(settled(slab), :sal) }
+  tab = lift_from(game)
+  quarter(tab)
+  compost_everything(tab)
+  expect tab.has_text(css("dialog"), "the end of Gran's rhubarb") == not is_next_door
+  tab.click("Keep none")
+  expect tab.is_visible("The last of Gran's rhubarb is gone") == not is_next_door
+}
+
+test "a crown that another tab's move has put back isn't composted by a late yes" {
+  first = quartered_slab()
+  second = open_tab("/")
+  compost_everything(first)
+  second.click("Bake a pie for Mrs Okafor")
+  first.click("Keep none")
+  expect first.texts(css(".bed h3")) == ["Bare soil", "Growing, 1,600 g", "Bare soil"]
 }
