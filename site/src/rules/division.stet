@@ -115,12 +115,7 @@ pub fn Division.after(self, stroke: Stroke) -> Division? {
     prove every spot: Spot { not (piece.crown.buds.has(spot) and destroyed.has(spot)) }
 
     if piece.is_under(stroke) {
-      parts = piece.cut(stroke, edit destroyed)
-      prove every spot: Spot {
-        holding_bud(pieces + parts, spot) == holding_bud(pieces, spot) + holding_bud(parts, spot)
-      }
-
-      pieces.append(parts)
+      pieces.append(piece.cut(stroke, edit destroyed))
     } else {
       pieces.push(piece)
     }

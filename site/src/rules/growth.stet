@@ -183,6 +183,12 @@ fn add_knob(edit added: Set<Spot>, crown: Crown, bud: Spot, aim: Point) {
   for spot in root {
     invariant every it in edge { not crown.cells.has(it) and borders(it, crown, added.keys()) }
 
+    // All round the bud's root is fit to grow into.
+    prove crown.is_healthy_at(spot) or added.keys().has(spot)
+    prove every it: Spot {
+      if touches(spot, it) { borders(it, crown, added.keys()) }
+    }
+
     edge.extend(free_around(spot, crown, added))
   }
 

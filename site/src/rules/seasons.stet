@@ -33,15 +33,10 @@ pub fn pass_year(edit game: Game) {
   grow_gardens(edit game, edit rng)
   spec grown = game
   tend_gardens(edit game, edit rng)
-  spec tended = game
   ask_for_plants(edit game)
   ask_for_a_pie(edit game, edit rng)
   game.diary.remove_range(0, max(0, game.diary.size - diary_length))
   prove every home: Home { has_grown_at(home, grown, old game) }
-  prove identical(game.beds, tended.beds) and identical(game.gardens, tended.gardens)
-  prove every donor: Neighbor {
-    if was_tended(tended, grown, donor) { was_tended(game, grown, donor) }
-  }
 }
 
 // A plant here has had one year's growth, and has gone if that killed it. Bare soil stays bare.

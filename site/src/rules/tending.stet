@@ -119,6 +119,8 @@ pub fn tend_gardens(edit game: Game, edit rng: Rng) {
     prove not owners[..at].has(neighbor)
     prove identical(game.gardens.get(neighbor), (old game).gardens.get(neighbor))
     tend(edit game, neighbor, edit rng)
+
+    // Any gift that's just been made is from this neighbor, and the earlier ones still stand.
     prove every home: Home {
       if is_newly_planted(home, game, earlier) {
         giver_to(home, game, donor) == neighbor and is_spare_from(neighbor, home, game, old game)
@@ -140,8 +142,6 @@ pub fn tend_gardens(edit game: Game, edit rng: Rng) {
       }
     }
   }
-
-  prove was_tended(game, old game, donor)
 }
 
 // Neighbors divide their own plants when they're crowded, or sooner if there's a reason to share.
