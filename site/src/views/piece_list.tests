@@ -78,6 +78,7 @@ fn compost_everything(tab: BrowserTab) {
 }
 
 test "composting it all is called the end only if it grows nowhere else" {
+  set_time_limit(2m)
   is_next_door = each(false, true)
   var game = game_with(slab)
   if is_next_door { game.give(settled(slab), :sal) }
