@@ -1,3 +1,4 @@
+import json
 import test_tabs { css, open_tab }
 import ./page_helpers { cut, lift_slab, open_game }
 import ./rules/game { Game }
@@ -53,6 +54,15 @@ test "a clump that's left alone dies out, and there's a way to begin again" {
   expect tab.is_visible("The last of Gran's rhubarb is gone") and not tab.is_visible("On to 1989")
   tab.click("Begin with a new clump")
   expect tab.is_visible("On to 1988") and tab.is_visible("Lift the middle bed")
+}
+
+test "beginning again doesn't erase a game that another tab has begun meanwhile" {
+  tab = open_game(Game { ..game_with(slab), beds: Map() })
+  tab.store(:local, "rhubarb", json.encode(Game { ..game_with(slab), year: 2000 }), is_heard: false)
+  tab.click("Begin with a new clump")
+  expect tab.texts(css("header dd"))[0] == "2000"
+  tab.reload()
+  expect tab.texts(css("header dd"))[0] == "2000"
 }
 
 test "starting over asks first, and drops a crown that's lifted" {
