@@ -11,6 +11,9 @@ import ./views/masthead { Masthead }
 // can go around their rules.
 claim never uses Storage.set except [play.pass_year, play.replant, play.bake_for, play.start_over]
 
+// No game is thrown away until the player has said yes.
+claim before play.start_over() { dialog.confirm returned true }
+
 view Page() {
   <div class="app light">
     <ArtSupplies/>
