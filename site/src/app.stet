@@ -9,9 +9,15 @@ import ./views/masthead { Masthead }
 
 // The saved game changes only by a year, a planting, a pie or a fresh start, so no other handler
 // can go around their rules.
-claim never uses Storage.set except [play.pass_year, play.replant, play.bake_for, play.start_over]
+claim never uses Storage.set except [
+  play.pass_year,
+  play.replant,
+  play.bake_for,
+  play.begin_again,
+  play.start_over,
+]
 
-// No game is thrown away until the player has said yes.
+// A game whose rhubarb still grows isn't thrown away until the player has said yes.
 claim before play.start_over() { dialog.confirm returned true }
 
 view Page() {

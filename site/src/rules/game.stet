@@ -101,6 +101,13 @@ pub fn Game.bare_gardens(self) -> List<Neighbor> {
 
 pub fn Game.has_died_out(self) -> Bool { @beds.is_empty() and @gardens.is_empty() }
 
+// Replaces a game that's lost with a new one, and leaves any other alone.
+pub fn Game.begin_again(edit self, seed: Int) {
+  claim if (old @beds).size + (old @gardens).size > 0 { identical(self, old self) }
+
+  if @has_died_out() { self = Game(seed) }
+}
+
 pub fn Game.expected_stalks(self) -> Size { @beds.values().sum(plant => plant.stalks()) }
 
 pub fn Game.would_grind_spade(self, neighbor: Neighbor) -> Bool {

@@ -29,9 +29,17 @@ pub fn replant(bed: Bed, division: Division, plan: [Home]) {
 
 pub fn bake_for(neighbor: Neighbor) -> Bool { @saved.change(it => it.bake_for(neighbor)) }
 
+fn new_seed() -> Int { Random.below(1_000_000) }
+
+// This needs no question. It goes by the newest save, which another tab may have made.
+pub fn begin_again() {
+  seed = new_seed()
+  @saved.change(it => it.begin_again(seed))
+}
+
 pub fn start_over() {
   cutting.put_back()
-  @saved.set(Game(Random.below(1_000_000)))
+  @saved.set(Game(new_seed()))
 }
 
 pub fn ask_to_start_over() {

@@ -12,7 +12,7 @@ pub view Ending() {
         <h2>"The last of Gran's rhubarb is gone"</h2>
         <p>"She always said that the way to keep a plant is to give it away."</p>
       </div>
-      <button on.click={play.start_over()}>"Begin with a new clump"</button>
+      <button on.click={play.begin_again()}>"Begin with a new clump"</button>
     </section>
   } else if game.finished_in is some(year) {
     years = year - first_year
