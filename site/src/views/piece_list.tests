@@ -1,5 +1,6 @@
 import test_tabs { BrowserTab, css, open_tab }
 import ../page_helpers { cut, lift_from, lift_slab, quarter }
+import ../rules/game { Game }
 import ../rules/helpers { game_with, settled, slab }
 
 with test_tabs
@@ -49,6 +50,16 @@ test "sending a piece to a home that's taken swaps the two" {
   expect homes(tab) == ["Your middle bed", "Mrs Okafor", "Wren"]
   tab.type("Home for piece A", "Wren")
   expect homes(tab) == ["Wren", "Mrs Okafor", "Your middle bed"]
+}
+
+test "a piece that loses its home isn't composted while another is free" {
+  tab = lift_from(Game { ..game_with(slab), wanting_plants: [:lindqvist] })
+  quarter(tab)
+  expect homes(tab) == ["Your middle bed", "Your left bed", "Dr Lindqvist"]
+
+  // A has rot in it, so it can't go to Dr Lindqvist in D's place.
+  tab.type("Home for piece D", "Your middle bed")
+  expect homes(tab) == ["Your right bed", "Your left bed", "Your middle bed"]
 }
 
 test "keeping nothing for yourself has to be confirmed" {
