@@ -208,6 +208,20 @@ pub fn leaves_you_a_plant(game: Game, plan: [Home]) -> Bool {
 
 // Sends one piece somewhere else. A piece that was going there takes its old home if that suits.
 pub fn redirect(edit plan: List<Home>, piece: Size, home: Home, options: [List<Home>]) {
+  claim plan.size == old plan.size and plan[piece] == home
+
+  // No other piece is moved, unless its home was wanted.
+  claim every i, was in old plan {
+    i == piece or plan[i] == was or (was == home and home is not :compost)
+  }
+
+  // No piece is thrown away to make room, while there's anywhere else that it could go.
+  claim every i, was in old plan {
+    if i != piece and was is not :compost and plan[i] is :compost {
+      every other in options[i] { plan.has(other) }
+    }
+  }
+
   if home is not :compost and plan.find(home) is some(ousted) {
     plan[ousted] = if options[ousted].has(plan[piece]) { plan[piece] } else { :compost }
   }
