@@ -206,7 +206,8 @@ pub fn leaves_you_a_plant(game: Game, plan: [Home]) -> Bool {
   game.beds.size > 1 or plan.any(home => home is :bed(_))
 }
 
-// Sends one piece somewhere else. A piece that was going there takes its old home if that suits.
+// Sends one piece somewhere else. A piece that was going there takes its old home if that suits,
+// or else the first of its options that's free.
 pub fn redirect(edit plan: List<Home>, piece: Size, home: Home, options: [List<Home>]) {
   claim plan.size == old plan.size and plan[piece] == home
 
@@ -222,9 +223,10 @@ pub fn redirect(edit plan: List<Home>, piece: Size, home: Home, options: [List<H
     }
   }
 
-  if home is not :compost and plan.find(home) is some(ousted) {
-    plan[ousted] = if options[ousted].has(plan[piece]) { plan[piece] } else { :compost }
-  }
-
+  vacated = replace(edit plan[piece], :compost)
+  rival = if home is :compost { none } else { plan.find(home) }
   plan[piece] = home
+  ousted = rival else return
+  free = options[ousted].filter(it => it is not :compost and not plan.has(it))
+  plan[ousted] = if free.has(vacated) { vacated } else { free.first() else :compost }
 }
