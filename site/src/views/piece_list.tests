@@ -62,6 +62,20 @@ test "a piece that loses its home isn't composted while another is free" {
   expect homes(tab) == ["Your right bed", "Your left bed", "Your middle bed"]
 }
 
+test "a home that you chose outlasts a cut to another piece" {
+  tab = lift_slab()
+  cut(tab, 155.0, -50.0, 155.0, 200.0)
+  tab.type("Home for piece A", "Your right bed")
+  cut(tab, -80.0, 76.0, 60.0, 76.0)
+  expect tab.count(css(".piece")) == 3 and tab.value("Home for piece A") == "Your right bed"
+}
+
+test "arrowing past another piece's home doesn't move that piece" {
+  tab = quartered_slab()
+  for _ in 0..5 { tab.press_in("Home for piece C", "down") }
+  expect homes(tab) == ["Your middle bed", "Your right bed", "Wren"]
+}
+
 test "keeping nothing for yourself has to be confirmed" {
   tab = quartered_slab()
   tab.type("Home for piece A", "Compost")
