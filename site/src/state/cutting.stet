@@ -3,23 +3,35 @@ import extra/undo
 import widgets/dialog
 import widgets/toasts
 import ../rules/blade { Stroke }
+import ../rules/choices { Choice, choose, follow }
 import ../rules/division { Division }
 import ../rules/game { Bed }
 import ../rules/lattice { Point }
-import ../rules/replanting { Home, homes_for, leaves_you_a_plant, redirect, suggest_homes }
+import ../rules/replanting { Home, homes_for, leaves_you_a_plant, suggest_homes }
 import ../rules/wishes { Appraisal }
 import ./play
 
 // Anything shorter than this was a click, and its direction would be an accident.
 const shortest_stroke = 25.0
 
-// `appraisals` and `plan` each have an entry for each piece.
-pub data Bench { bed: Bed, division: Division, appraisals: List<Appraisal>, plan: List<Home> }
+data Lifted { bed: Bed, division: Division }
+
+// Each list has an entry for each piece.
+pub data Bench {
+  bed: Bed,
+  division: Division,
+  appraisals: List<Appraisal>,
+  options: List<List<Home>>,
+  plan: List<Home>,
+}
 
 pub type Slip = too_short | missed | no_cuts_left
 
-pub var bench: Bench? = none
-var history = undo.History<Bench>.new()
+var lifted: Lifted? = none
+var history = undo.History<Lifted>.new()
+var choices = List<Choice>()
+
+pub live bench = @lifted.map(it => bench_with(it))
 
 // The line that's being drawn.
 pub var stroke: Stroke? = none
@@ -28,30 +40,35 @@ pub var stroke: Stroke? = none
 pub var slip: Slip? = none
 
 // What the bench would hold if the line were let go now.
-pub live preview = bench_after(@bench, @stroke)
+pub live preview = after_cut(@lifted, @stroke).map(it => bench_with(it))
 
-pub live cuts_left = play.game.cuts_allowed() - (@bench?.division.cuts else 0)
+pub live cuts_left = play.game.cuts_allowed() - (@lifted?.division.cuts else 0)
 pub live can_undo = @history.can_undo()
 
-fn bench_with(bed: Bed, division: Division) -> Bench {
-  appraisals = division.pieces.map(piece => Appraisal.of(piece.crown))
-  Bench { bed, division, appraisals, plan: suggest_homes(play.game, bed, appraisals) }
+fn bench_with(now: Lifted) -> Bench {
+  pieces = now.division.pieces.map(piece => piece.crown)
+  appraisals = pieces.map(piece => Appraisal.of(piece))
+  options = appraisals.map(piece => homes_for(play.game, now.bed, piece))
+  var plan = suggest_homes(play.game, now.bed, appraisals)
+  follow(edit plan, @choices, pieces, options)
+  Bench { bed: now.bed, division: now.division, appraisals, options, plan }
 }
 
-fn bench_after(before: Bench?, drawn: Stroke?) -> Bench? {
+fn after_cut(before: Lifted?, drawn: Stroke?) -> Lifted? {
   (now, line) = (try before, try drawn)
   if line.length() < shortest_stroke { return none }
-  bench_with(now.bed, try now.division.after(line))
+  Lifted { ..now, division: try now.division.after(line) }
 }
 
 pub fn lift(bed: Bed) {
   if not play.game.can_lift(bed) { return }
   put_back()
-  @bench = bench_with(bed, Division(play.game.beds[bed].crown))
+  @lifted = Lifted { bed, division: Division(play.game.beds[bed].crown) }
 }
 
 pub fn put_back() {
-  (@bench, @stroke, @slip) = (none, none, none)
+  (@lifted, @stroke, @slip) = (none, none, none)
+  @choices.clear()
   @history.clear()
 }
 
@@ -78,29 +95,25 @@ pub fn cancel_stroke() { @stroke = none }
 
 pub fn finish_stroke() {
   line = @stroke.take() else return
-  before = @bench else return
-  var next = bench_after(before, line) else {
+  before = @lifted else return
+  var next = after_cut(before, line) else {
     @slip = if line.length() < shortest_stroke { :too_short } else { :missed }
     return
   }
 
   next.division.spread_out()
   @history.record(before)
-  @bench = next
+  @lifted = next
 }
 
 pub fn undo_cut() {
   (@stroke, @slip) = (none, none)
-  if edit @bench is some(now) { @history.undo(edit now) }
-}
-
-pub fn Bench.options(self) -> List<List<Home>> {
-  @appraisals.map(piece => homes_for(play.game, @bed, piece))
+  if edit @lifted is some(now) { @history.undo(edit now) }
 }
 
 pub fn send_piece(piece: Size, home: Home) {
-  options = @bench?.options() else return
-  if edit @bench is some(now) { redirect(edit now.plan, piece, home, options) }
+  now = @lifted else return
+  choose(edit @choices, Choice { piece: now.division.pieces[piece].crown, home })
 }
 
 pub action plant_pieces() {

@@ -1,12 +1,8 @@
+import random
 import test_tabs { BrowserTab, css }
 import ../page_helpers { lift_slab }
 
 with test_tabs
-
-// The slab's quarters that sprout, in the order they're listed.
-type Rank = Int where 0 <= it < 3
-
-type Move = choose(Rank, option: u8) | cut_or_undo
 
 fn steer(tab: BrowserTab, keys: Str) {
   for key in keys.words() { tab.press_in(css("#mat"), key) }
@@ -20,30 +16,29 @@ fn quartered_by_keys() -> BrowserTab {
   tab
 }
 
-fn home_field(tab: BrowserTab, rank: Rank) -> Text {
+// Cutting the budless quarter changes the other three's letters, but not their order.
+fn home_field(tab: BrowserTab, rank: Int) -> Text {
   "Home for piece {tab.texts(css(".piece-list .sprouts .letter"))[rank]}"
 }
 
-test "a piece goes where you last sent it, until you give that home to another" (moves: [Move; 6]) {
+test "a piece goes where you last sent it, until you give that home to another" {
   set_time_limit(2m)
+  var rng = random.new(each(1, 2, 3)), chosen = Map<Int, Text>()
   tab = quartered_by_keys()
-  var chosen = Map<Rank, Text>()
-  for move in moves {
-    match move {
-      :choose(rank, option) => {
-        field = home_field(tab, rank)
-        others =
-          tab.texts(css("[aria-label='{field}'] option")).filter(it => it != tab.value(field))
-        home = others[Int(option) % others.size]
-        tab.type(field, home)
-        chosen.retain((_, other) => other != home or home == "Compost")
-        chosen[rank] = home
-      }
-      :cut_or_undo if tab.count(css(".piece")) == 4 => {
-        steer(tab, "enter down down enter up up")
-        expect tab.count(css(".piece")) == 5
-      }
-      :cut_or_undo => tab.click("Undo cut")
+  for _ in 0..30 {
+    if rng.chance(0.7) {
+      rank = rng.below(3)
+      field = home_field(tab, rank)
+      others = tab.texts(css("[aria-label='{field}'] option")).filter(it => it != tab.value(field))
+      home = rng.choice(others) else panic("there's always another home")
+      tab.type(field, home)
+      chosen.retain((_, other) => other != home or home == "Compost")
+      chosen[rank] = home
+    } else if tab.count(css(".piece")) == 4 {
+      steer(tab, "enter down down enter up up")
+      expect tab.count(css(".piece")) == 5
+    } else {
+      tab.click("Undo cut")
     }
 
     for rank, home in chosen { expect tab.value(home_field(tab, rank)) == home }

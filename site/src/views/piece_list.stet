@@ -4,8 +4,6 @@ import ../state/cutting { Bench }
 import ./words { contents, home_name, piece_letter, weight, why_it_wont_sprout }
 
 pub view PieceList(bench: Bench) {
-  options = bench.options()
-
   <section aria-labelledby="pieces-title">
     <h2 id="pieces-title">
       if bench.division.cuts == 0 { "The crown" } else { "The pieces" }
@@ -18,7 +16,7 @@ pub view PieceList(bench: Bench) {
           if not piece.sprouts {
             <span class="verdict">{why_it_wont_sprout(piece)}</span>
           } else if bench.division.cuts > 0 {
-            <HomeChoice piece={i} home={bench.plan[i]} options={options[i]}/>
+            <HomeChoice piece={i} home={bench.plan[i]} options={bench.options[i]}/>
           }
         </li>
       }

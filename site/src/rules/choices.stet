@@ -1,0 +1,47 @@
+// The homes that the player has picked by hand, which overrule the suggested plan.
+import ./crown { Crown }
+import ./replanting { Home, redirect }
+
+// A piece is known by its crown, since each cut changes the letters.
+pub data Choice { piece: Crown, home: Home }
+
+// A second thought about the same piece replaces the first. The arrow keys pick each option that
+// they pass, and those mustn't push other pieces out of their homes for good.
+pub fn choose(edit choices: List<Choice>, choice: Choice) {
+  if choices.last()?.piece == choice.piece { _ = choices.pop() }
+  choices.push(choice)
+}
+
+// Which piece this is about. It's none if that piece has been cut up, or can't have that home now.
+fn Choice.place_in(self, pieces: [Crown], options: [List<Home>]) -> Size? {
+  place = try pieces.find(@piece)
+  if options[place].has(@home) { place } else { none }
+}
+
+pub fn follow(edit plan: List<Home>, choices: [Choice], pieces: [Crown], options: [List<Home>]) {
+  claim are_followed(choices, plan, pieces, options)
+
+  for at, choice in choices {
+    invariant are_followed(choices[..at], plan, pieces, options)
+
+    redirect(edit plan, choice.place_in(pieces, options) else continue, choice.home, options)
+  }
+}
+
+// Each piece goes where it was sent, unless a later choice is about that piece or takes that home.
+spec fn are_followed(
+  choices: [Choice],
+  plan: [Home],
+  pieces: [Crown],
+  options: [List<Home>],
+) -> Bool {
+  every at, choice in choices {
+    if choice.place_in(pieces, options) is some(place) {
+      plan.get(place) == choice.home or any later in at + 1..choices.size {
+        choices[later].place_in(pieces, options) is some(other)
+          and (other == place
+            or (choices[later].home == choice.home and choice.home is not :compost))
+      }
+    }
+  }
+}
