@@ -1,5 +1,5 @@
 import random
-import test_tabs { BrowserTab, css }
+import test_tabs { BrowserTab, css, open_tab }
 import ../page_helpers { lift_slab }
 
 with test_tabs
@@ -43,4 +43,10 @@ test "a piece goes where you last sent it, until you give that home to another" 
 
     for rank, home in chosen { expect tab.value(home_field(tab, rank)) == home }
   }
+}
+
+test "a pie in another tab doesn't undo your cuts" {
+  tab = quartered_by_keys()
+  open_tab("/").click("Bake a pie for Mrs Okafor")
+  expect tab.texts(css("header dd"))[2] == "0" and tab.count(css(".piece")) == 4
 }
