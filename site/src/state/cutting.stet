@@ -73,8 +73,12 @@ pub fn put_back() {
 }
 
 // Another tab has played on, so this crown may no longer be there to cut.
-pub fn abandon() {
-  if @bench is none { return }
+pub fn check_crown() {
+  now = @lifted else return
+  if play.game.can_lift(now.bed) and play.game.beds[now.bed].crown == now.division.whole.value {
+    return
+  }
+
   put_back()
   toasts.show("The garden changed in another tab, so the crown was put back.")
 }
@@ -122,14 +126,15 @@ pub action plant_pieces() {
   done = copy (@bench else return)
   if not leaves_you_a_plant(play.game, done.plan) {
     is_sure = await confirm_keeping_none(done.plan)
-    if not is_sure or @bench is none { return }
+    if not is_sure or @bench != done { return }
+  }
+
+  play.replant(done.bed, done.division, done.plan) catch _ {
+    toasts.show("The garden changed in another tab, so nothing was planted.", kind: :error)
+    return
   }
 
   put_back()
-  play.replant(done.bed, done.division, done.plan) catch _ {
-    toasts.show("The garden changed in another tab, so nothing was planted.", kind: :error)
-  }
-
   Window.focus("next-year")
   Window.scroll_to("top")
 }

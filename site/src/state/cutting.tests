@@ -105,3 +105,17 @@ test "a plan that a sleeping tab has made too late is refused, but its cuts are 
   tab.click("Plant the pieces")
   expect tab.has_text(css(".diary"), "You cut a crown into 4 pieces")
 }
+
+test "a sleeping tab learns that its crown has gone when it tries to plant" {
+  tab = quartered_by_keys()
+  tab.store(:local, "rhubarb", json.encode(slab_game_after(:year)), is_heard: false)
+  tab.click("Plant the pieces")
+  expect tab.texts(css(".bed h3")) == ["Bare soil", "Growing, 2,400 g", "Bare soil"]
+}
+
+test "a sleeping tab's plan that's still fair is planted, with no word of trouble" {
+  tab = quartered_by_keys()
+  tab.store(:local, "rhubarb", json.encode(slab_game_after(:pie)), is_heard: false)
+  tab.click("Plant the pieces")
+  expect tab.texts(css("header dd")) == ["1987", "2 of 15", "0"] and tab.count(css(".toast")) == 0
+}

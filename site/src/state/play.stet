@@ -11,7 +11,7 @@ import ./cutting
 // Everyone's first game starts from the same clump.
 const first_seed = 9
 
-live saved = storage.slot("rhubarb", Game(first_seed), on.outside_change: cutting.abandon())
+live saved = storage.slot("rhubarb", Game(first_seed), on.outside_change: cutting.check_crown())
 
 pub live game = @saved.value
 

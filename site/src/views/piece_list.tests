@@ -119,7 +119,7 @@ test "a crown that another tab's move has put back isn't composted by a late yes
   first = quartered_slab()
   second = open_tab("/")
   compost_everything(first)
-  second.click("Bake a pie for Mrs Okafor")
+  second.click("On to 1988")
   first.click("Keep none")
-  expect first.texts(css(".bed h3")) == ["Bare soil", "Growing, 1,600 g", "Bare soil"]
+  expect first.texts(css(".bed h3")) == ["Bare soil", "Growing, 2,400 g", "Bare soil"]
 }
