@@ -119,3 +119,19 @@ test "a sleeping tab's plan that's still fair is planted, with no word of troubl
   tab.click("Plant the pieces")
   expect tab.texts(css("header dd")) == ["1987", "2 of 15", "0"] and tab.count(css(".toast")) == 0
 }
+
+test "the browser asks before you leave, just while there are cuts to lose" {
+  (keys, button, asks) = each(
+    ("", "How to play", false),
+    ("enter down down enter", "How to play", true),
+    ("enter down down enter", "Undo cut", false),
+    ("enter down down enter", "Put it back", false),
+    ("enter down down enter", "Plant the pieces", false),
+  )
+
+  tab = lift_slab()
+  steer(tab, keys)
+  tab.click(button)
+  tab.reload()
+  expect tab.browser_messages().has("Leave site?") == asks
+}
