@@ -1,4 +1,5 @@
 // The crown that's lifted, if there is one. Nothing here is saved until its pieces are planted.
+import router
 import extra/undo
 import widgets/dialog
 import widgets/toasts
@@ -44,6 +45,12 @@ pub live preview = after_cut(@lifted, @stroke).map(it => bench_with(it))
 
 pub live cuts_left = play.game.cuts_allowed() - (@lifted?.division.cuts else 0)
 pub live can_undo = @history.can_undo()
+
+task guard_cuts {
+  run while @can_undo
+
+  await router.ask_before_leaving("Your cuts haven't been planted. Leave them?")
+}
 
 fn bench_with(now: Lifted) -> Bench {
   pieces = now.division.pieces.map(piece => piece.crown)
