@@ -123,3 +123,13 @@ test "a crown that another tab's move has put back isn't composted by a late yes
   first.click("Keep none")
   expect first.texts(css(".bed h3")) == ["Bare soil", "Growing, 2,400 g", "Bare soil"]
 }
+
+test "after the last plant is composted, the keys still lead on" {
+  set_time_limit(2m)
+  tab = quartered_slab()
+  compost_everything(tab)
+  tab.press_in("Keep none", "enter")
+  expect tab.count(css(":focus")) == 1
+  tab.press("tab")
+  expect tab.is_focused("Begin with a new clump")
+}
