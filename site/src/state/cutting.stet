@@ -87,6 +87,7 @@ pub fn check_crown() {
   }
 
   put_back()
+  Window.focus("garden")
   toasts.show("The garden changed in another tab, so the crown was put back.")
 }
 
@@ -142,7 +143,7 @@ pub action plant_pieces() {
   }
 
   put_back()
-  Window.focus("next-year")
+  Window.focus(if play.game.has_died_out() { "garden" } else { "next-year" })
   Window.scroll_to("top")
 }
 

@@ -13,6 +13,11 @@ pub view BenchScreen(bench: Bench) {
     cutting.put_back()
   }
 
+  fn undo_cut() {
+    cutting.undo_cut()
+    if not cutting.can_undo { Window.focus("mat") }
+  }
+
   <main class="bench">
     <section class="table" aria-label="Cutting">
       <div class="tools">
@@ -25,7 +30,7 @@ pub view BenchScreen(bench: Bench) {
           }
           "{cutting.cuts_left.with_noun("cut", "cuts")} left"
         </p>
-        <button class="on-dark" disabled={not cutting.can_undo} on.click={cutting.undo_cut()}>
+        <button class="on-dark" disabled={not cutting.can_undo} on.click={undo_cut()}>
           <Icon name={icons.undo_2}/>"Undo cut"
         </button>
       </div>

@@ -1,4 +1,4 @@
-.garden { display: grid; grid-template-columns: minmax(0, 1fr) minmax(0, 1fr); gap: 0.7rem 1.5rem; align-items: start }
+.garden { display: grid; grid-template-columns: minmax(0, 1fr) minmax(0, 1fr); gap: 0.7rem 1.5rem; align-items: start; outline: none }
 .requests, .history { grid-column: 1 / -1 }
 /* The heading tucks up beside the map's caption. */
 .requests { margin-top: -1.6rem }

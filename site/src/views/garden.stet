@@ -12,7 +12,8 @@ import ./village_map { VillageMap }
 pub view GardenScreen() {
   game = play.game
 
-  <main class="garden">
+  // The tabindex lets this take the focus from any control in it that goes away.
+  <main class="garden" id="garden" tabindex="-1">
     <Ending/>
     <section class="yours" aria-label="Your garden">
       if not game.has_died_out() {
