@@ -42,3 +42,16 @@ test "the preview shows the whole cut, the bud that it will take, and then the s
   tab.pointer_up()
   expect tab.count(css(".scar")) == 1 and tab.count(css(".bud-dead")) == 0
 }
+
+test "in a small window, a drag that's aimed clear of the buds spares them" {
+  tab = lift_slab()
+  tab.resize(1024, 768)
+
+  // This passes 18 below three buds, whose radius is 15.
+  (from, to) = (pixel_of(tab, -50.0, 52.0), pixel_of(tab, 360.0, 52.0))
+  tab.point_at(css("#mat"), from.0, from.1)
+  tab.pointer_down()
+  tab.point_at(css("#mat"), to.0, to.1)
+  tab.pointer_up()
+  expect tab.count(css(".piece")) == 2 and tab.count(css(".scar")) == 0
+}
