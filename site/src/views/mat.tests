@@ -55,3 +55,30 @@ test "in a small window, a drag that's aimed clear of the buds spares them" {
   tab.pointer_up()
   expect tab.count(css(".piece")) == 2 and tab.count(css(".scar")) == 0
 }
+
+test "the mat keeps its place and size, whatever is said around it" {
+  set_time_limit(3m)
+  tab = lift_slab()
+  tab.resize(each(320, 390, 920, 1024, 1280), 800)
+  mat = tab.bounding_box(css("#mat"))
+  steps = [
+    // Too short a line.
+    "enter",
+    "enter",
+    // Three cuts.
+    "enter down down",
+    "enter",
+    "left left enter up up",
+    "enter",
+    "right right right right right right enter up up",
+    "enter",
+    "enter",  // One too many.
+  ]
+
+  for keys in steps {
+    for key in keys.words() { tab.press(key) }
+    expect tab.bounding_box(css("#mat")) == mat
+  }
+
+  expect tab.is_visible("That's all your cuts. Undo one to try another line.")
+}
