@@ -18,6 +18,8 @@
   --settle: cubic-bezier(0.2, 1.3, 0.4, 1);
 }
 
+/* The list of pieces grows while you aim, and a scrollbar that came with it would move the mat. */
+html { scrollbar-gutter: stable }
 html, body, .app { color: var(--ink); background: var(--paper) }
 h1, h2, h3 { font-family: var(--font-heading); letter-spacing: 0 }
 h2 { margin: 0 0 0.5rem; font-size: 1.3rem }

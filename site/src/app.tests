@@ -98,7 +98,7 @@ test "no run of clicks breaks the page" {
 
 test "both screens fit a phone" {
   tab = open_tab("/")
-  tab.resize(360, 740)
+  tab.resize(each(320, 360), 740)
   expect not tab.overflows_horizontally(css("html"))
   tab.click("Lift the middle bed")
   expect not tab.overflows_horizontally(css("html"))

@@ -5,7 +5,7 @@ aside { display: grid; gap: 1.1rem }
   position: sticky;
   top: 1rem;
   display: grid;
-  grid-template-rows: auto minmax(0, 1fr) auto auto;
+  grid-template: auto minmax(0, 1fr) auto auto / minmax(0, 1fr);
   height: max(32rem, 100dvh - 6.5rem);
   border-radius: 1rem;
   color: #f6ecd9;
@@ -21,7 +21,8 @@ aside { display: grid; gap: 1.1rem }
 .cuts-left span { display: flex; font-size: 1.25rem }
 .spent { opacity: 0.25 }
 
-.hint { min-height: 1.5em; margin: 0; padding: 0 1rem; text-align: center }
+/* A hint that took room from the mat would move the crown under the pointer. A third line overlaps it. */
+.hint { display: flex; align-items: flex-end; justify-content: center; height: 3em; margin: 0; padding: 0 1rem; text-align: center }
 .hint.is-slip { color: #ffe14d }
 
 .legend { display: flex; flex-wrap: wrap; justify-content: center; gap: 0.2rem 1.1rem; margin: 0; padding: 0.6rem 1rem 0.9rem; list-style: none; font-size: 0.82rem }
@@ -37,6 +38,9 @@ aside { display: grid; gap: 1.1rem }
 @media (max-width: 56rem) {
   .bench { grid-template-columns: minmax(0, 1fr) }
   .table { position: static; height: min(100vw + 9rem, max(24rem, 80dvh)) }
-  .hint { min-height: 3em; font-size: 0.88rem }
+  .hint { font-size: 0.88rem }
 }
-@media (max-width: 30rem) { .cuts-left span { display: none } }
+@media (max-width: 30rem) {
+  .cuts-left span { display: none }
+  .tools button { padding-inline: 0.4rem }
+}
