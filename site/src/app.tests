@@ -91,6 +91,18 @@ test "a save that can't be read gives a new game" {
   expect tab.is_visible("Lift the middle bed")
 }
 
+test "you're told when your save can't be read, and its text is kept" {
+  tab = open_game(game_with(slab))
+  expect tab.count(css(".unreadable")) == 0
+  tab.store(:local, "rhubarb", `{"seed": 1, "beds"`)
+  tab.reload()
+  expect tab.texts(css(".unreadable"))
+    == ["Your saved game couldn't be read, so this is a new one."]
+  tab.click("On to 1988")
+  expect tab.count(css(".unreadable")) == 0
+  expect tab.stored(:local, "rhubarb.unread") == `{"seed": 1, "beds"`
+}
+
 test "no run of clicks breaks the page" {
   set_time_limit(2m)
   open_tab("/").run_random_steps(80)
