@@ -14,6 +14,7 @@ const first_seed = 9
 live saved = storage.slot("rhubarb", Game(first_seed), on.outside_change: cutting.check_crown())
 
 pub live game = @saved.value
+pub live is_save_unreadable = @saved.is_unreadable
 
 // Returns what happened over the winter.
 pub fn pass_year() -> List<Event> {

@@ -1,5 +1,6 @@
 .garden { display: grid; grid-template-columns: minmax(0, 1fr) minmax(0, 1fr); gap: 0.7rem 1.5rem; align-items: start; outline: none }
-.requests, .history { grid-column: 1 / -1 }
+.unreadable, .requests, .history { grid-column: 1 / -1 }
+.unreadable { margin: 0; padding: 0.6rem 1rem; border-radius: var(--radius); color: var(--rhubarb); background: var(--sheet); font-weight: 600 }
 /* The heading tucks up beside the map's caption. */
 .requests { margin-top: -1.6rem }
 .history { margin-top: 0.8rem }
