@@ -1,5 +1,5 @@
 import json
-import test_tabs { css, open_tab }
+import test_tabs { css, open_tab, role, wait }
 import ./page_helpers { cut, lift_slab, open_game }
 import ./rules/game { Game }
 import ./rules/helpers { game_with, settled, slab }
@@ -74,6 +74,13 @@ test "starting over asks first, and drops a crown that's lifted" {
   tab.click("Start over")
   tab.click("Start again")
   expect tab.texts(css("header dd"))[0] == "1987" and not tab.is_visible("3 cuts left")
+}
+
+test "the keyboard can find out what the button with no words does" {
+  tab = open_tab("/")
+  tab.press_in("How to play", "tab")
+  wait(1s)
+  expect tab.texts(role(:tooltip)) == ["Start over"]
 }
 
 test "starting over gives a different clump" {
