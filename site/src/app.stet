@@ -1,5 +1,6 @@
 import widgets/dialog
 import widgets/toasts
+import widgets/tooltips
 import ./art/crown_art { ArtSupplies }
 import ./state/cutting
 import ./state/play
@@ -31,5 +32,6 @@ view Page() {
     }
     <dialog.ConfirmDialog/>
     <toasts.ToastList/>
+    <tooltips.Tooltips/>
   </div>
 }

@@ -23,7 +23,7 @@ pub view Masthead() {
       <button
         class="ghost icon"
         aria-label="Start over"
-        title="Start over"
+        data-tip="Start over"
         on.click={await play.ask_to_start_over()}
       >
         <Icon name={icons.rotate_ccw}/>
