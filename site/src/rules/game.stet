@@ -68,6 +68,14 @@ spec fn Game.has_no_bare_garden(self) -> Bool {
   every neighbor: Neighbor { @gardens.has(neighbor) }
 }
 
+// A game that's won stays won. One with a bare garden is won just when none is left, and in that
+// year.
+pub spec fn Game.keeps_score_since(self, before: Game) -> Bool {
+  if before.finished_in is not none { return @finished_in == before.finished_in }
+  before.has_no_bare_garden()
+    or @finished_in == if @has_no_bare_garden() { some(@year) } else { none }
+}
+
 pub fn Game.give(edit self, plant: Plant, to: Neighbor, giver: Neighbor? = none) {
   // A gift never takes the place of a plant that's growing.
   proved require not @gardens.has(to)
@@ -125,6 +133,7 @@ pub fn Game.bake_for(edit self, neighbor: Neighbor) -> Bool {
 
   claim if not result { identical(self, old self) }
   claim identical(@beds, old @beds) and identical(@gardens, old @gardens)
+  claim @year == old @year and @finished_in == old @finished_in
 
   if not @wanting_pies.has(neighbor) or @stalks < stalks_per_pie { return false }
   @stalks -= stalks_per_pie

@@ -82,13 +82,15 @@ pub fn replanted(game: Game, lifted: Bed, division: Division, homes: [Home]) -> 
     }
   }
 
+  claim if succeeds { result.year == game.year and result.keeps_score_since(game) }
+
   var next = copy game
   parent = next.beds.swap_remove(lifted) else fail Refusal.not_that_crown
   if parent.crown != division.whole.value or parent.age == 0 { fail Refusal.not_that_crown }
   if division.cuts == 0 { fail Refusal.uncut }
   next.note(:divided(division.pieces.size, division.living_buds_lost()))
   for i, home in homes {
-    invariant is_fair(homes[..i], division, game, lifted)
+    invariant is_fair(homes[..i], division, game, lifted) and next.keeps_score_since(game)
     invariant every other: Home {
       other is :compost
         or (plant_at(next, other) is none)
@@ -126,6 +128,8 @@ fn settle(edit game: Game, piece: Crown, generation: Size, home: Home) {
   claim every other: Home {
     other == home or identical(plant_at(game, other), plant_at(old game, other))
   }
+
+  claim game.keeps_score_since(old game)
 
   if home is :compost { return }
   plant = Plant.from_piece(piece, generation) else fail Refusal.wont_sprout

@@ -18,6 +18,7 @@ const diary_length = 120
 // The same game always has the same next year, so reloading the page can't change one's luck.
 pub fn pass_year(edit game: Game) {
   claim game.year == old game.year + 1
+  claim game.keeps_score_since(old game)
 
   // Every plant grows or dies where it is, and then the neighbors divide theirs. So no living plant
   // is replaced by someone else's, and none comes from nowhere.

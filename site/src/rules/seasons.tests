@@ -96,6 +96,12 @@ test "a plant that dies leaves its bed or garden bare, and its owner asks again"
   expect news(next) == [:died_at_home(2), :died_away(:wren)]
 }
 
+test "a neighbor's gift to the last bare garden wins the game" {
+  var game = Game { ..game_with(slab), keen: [:okafor] }
+  for neighbor in Neighbor.all.filter(it => it != :gwen) { game.give(settled(slab), neighbor) }
+  expect after_years(game, 1).finished_in == 1988
+}
+
 test "a dead plant doesn't count toward the fifteen" {
   var game = Game { ..game_with(slab), keen: [:okafor] }
   for neighbor in Neighbor.all.filter(it => it != :gwen) {

@@ -92,6 +92,7 @@ spec fn is_spare_from(giver: Neighbor, home: Home, after: Game, before: Game) ->
 
 pub fn tend_gardens(edit game: Game, edit rng: Rng) {
   claim any donor: Neighbor { was_tended(game, old game, donor) }
+  claim game.keeps_score_since(old game)
 
   spec var donor = Neighbor.okafor
   owners = game.gardens.keys()
@@ -106,6 +107,7 @@ pub fn tend_gardens(edit game: Game, edit rng: Rng) {
         }
     }
 
+    invariant game.keeps_score_since(old game)
     invariant are_gifts_accounted_for(game, old game, donor)
     invariant every home: Home {
       if is_newly_planted(home, game, old game) {
@@ -162,6 +164,7 @@ fn tend(edit game: Game, neighbor: Neighbor, edit rng: Rng) {
   }
 
   claim game.gardens.get(neighbor) is some(now) and is_what_they_keep(now.plant, parent)
+  claim game.keeps_score_since(old game)
 
   // No other plant is touched, and a new one shares no root or bud with the piece that's kept.
   claim every bed, plant in (old game).beds { identical(game.beds.get(bed), some(plant)) }

@@ -15,7 +15,9 @@ pub view GardenScreen() {
   // The tabindex lets this take the focus from any control in it that goes away.
   <main class="garden" id="garden" tabindex="-1">
     if play.is_save_unreadable {
-      <p class="unreadable" role="alert">"Your saved game couldn't be read, so this is a new one."</p>
+      <p class="unreadable" role="alert">
+        "Your saved game couldn't be read, so this is a new one."
+      </p>
     }
     <Ending/>
     <section class="yours" aria-label="Your garden">
