@@ -60,6 +60,7 @@ pub proof fn pieces_are_apart(division: Division) {
 
 pub fn Division.new(whole: Crown) -> Division {
   claim identical(result.whole.value, whole) and result.destroyed.is_empty()
+  claim result.cuts == 0 and result.pieces.size == 1
 
   Division { whole: Frozen.of(whole), pieces: [Piece { crown: whole }], destroyed: Set(), cuts: 0 }
 }
@@ -192,6 +193,8 @@ fn lumps(crown: Crown, offset: Point, faces: [Stroke]) -> List<Piece> {
 // Pushes each piece out from the middle, so that there's room to see it and to cut it again.
 pub fn Division.spread_out(edit self) {
   claim identical(@whole, old @whole) and identical(@destroyed, old @destroyed)
+  claim @cuts == old @cuts and @pieces.size == old @pieces.size
+  claim every i, piece in old @pieces { identical(@pieces[i].crown, piece.crown) }
 
   middle = @whole.middle()
   for edit piece in @pieces {

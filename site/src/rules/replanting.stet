@@ -9,7 +9,7 @@ import ./wishes { Appraisal }
 
 pub type Home = bed(Bed) | neighbor(Neighbor) | compost
 
-pub type Refusal = not_that_crown | uncut | wont_sprout | taken | not_wanted
+pub type Refusal = not_that_crown | uncut | too_many_cuts | wont_sprout | taken | not_wanted
 
 pub spec fn plant_at(game: Game, home: Home) -> Plant? {
   match home {
@@ -19,12 +19,14 @@ pub spec fn plant_at(game: Game, home: Home) -> Plant? {
   }
 }
 
-// The division is of the crown that's in this bed, which has had a year to settle.
+// The division is of the crown that's in this bed, which has had a year to settle. It took
+// one to three cuts, or four with a ground spade.
 spec fn is_division_of(division: Division, game: Game, lifted: Bed) -> Bool {
   game.beds.get(lifted) is some(plant)
     and plant.crown == division.whole.value
     and plant.age > 0
     and division.cuts != 0
+    and division.cuts <= 3 + Int(game.has_ground_spade)
 }
 
 // The piece will sprout, and if it's going to a neighbor, they've asked for such a piece.
@@ -88,6 +90,7 @@ pub fn replanted(game: Game, lifted: Bed, division: Division, homes: [Home]) -> 
   parent = next.beds.swap_remove(lifted) else fail Refusal.not_that_crown
   if parent.crown != division.whole.value or parent.age == 0 { fail Refusal.not_that_crown }
   if division.cuts == 0 { fail Refusal.uncut }
+  if division.cuts > game.cuts_allowed() { fail Refusal.too_many_cuts }
   next.note(:divided(division.pieces.size, division.living_buds_lost()))
   for i, home in homes {
     invariant is_fair(homes[..i], division, game, lifted) and next.keeps_score_since(game)

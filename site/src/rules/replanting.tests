@@ -42,6 +42,19 @@ test "a plan that breaks a rule is refused" {
   expect replanted(game, 1, Division(cut.whole), [:bed(1)]) fails Refusal.uncut
 }
 
+test "a fourth cut can be planted only with a ground spade" {
+  var game = game_with(slab), division = quartered(game)
+  for x in [75, 235] {
+    stroke = Stroke { from: Point { x, y: -50 }, to: Point { x, y: 300 } }
+    division = division.after(stroke) else panic("the cut missed")
+  }
+
+  plan = List.filled(division.pieces.size, Home.compost)
+  expect replanted(game, 1, division, plan) fails Refusal.too_many_cuts
+  game.has_ground_spade = true
+  expect replanted(game, 1, division, plan) succeeds
+}
+
 test "cuts made on one crown can't be planted from another bed" {
   var game = game_with(slab)
   game.beds[2] = settled(slab.replace("#", "1"))
