@@ -8,6 +8,11 @@ pub data Choice { piece: Crown, home: Home }
 // A second thought about the same piece replaces the first. The arrow keys pick each option that
 // they pass, and those mustn't push other pieces out of their homes for good.
 pub fn choose(edit choices: List<Choice>, choice: Choice) {
+  claim identical(choices.last(), some(choice))
+  claim every at, earlier in old choices {
+    earlier.piece == choice.piece or identical(choices.get(at), some(earlier))
+  }
+
   if choices.last()?.piece == choice.piece { _ = choices.pop() }
   choices.push(choice)
 }
