@@ -1,6 +1,7 @@
 // A crown that's alive in the ground.
 import json { Json }
 import random { Rng }
+import splitmix
 import ./crown { Crown }
 import ./growth { grew_from, grown, grown_with, is_crowded }
 import ./sketch { Sketch, reads_back }
@@ -46,6 +47,26 @@ pub fn Plant.next_year(self, edit rng: Rng) -> Plant? {
   crown = grown(@crown, edit rng)
   if not can_sprout(crown) { return none }
   Plant { crown, age: @age + 1, generation: @generation }
+}
+
+// What it has become by `spring`, a year from now, in the game with this seed. Nothing else has a
+// say, so this can be known beforehand.
+pub fn Plant.in_spring(self, spring: Int, seed: Int) -> Plant? {
+  claim is_a_year_on(result, self)
+
+  var rng = random.stream(luck_of(@crown, seed), spring)
+  @next_year(edit rng)
+}
+
+// A number that differs from crown to crown. It's made from what's saved, so a reload keeps it.
+fn luck_of(crown: Crown, seed: Int) -> u64 {
+  sketch = Sketch.of(crown)
+  var luck = splitmix.mix(u64.wrap(seed))
+  for byte in "{sketch.left} {sketch.top} {sketch.rows.join("/")}".bytes {
+    luck = splitmix.mix(luck ^ byte)
+  }
+
+  luck
 }
 
 pub fn Plant.is_crowded(self) -> Bool { is_crowded(@crown) }

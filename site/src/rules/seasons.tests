@@ -33,6 +33,17 @@ test "each year has luck of its own" {
   expect after_years(Game { ..game, year: 1990 }, 1).beds != after_years(game, 1).beds
 }
 
+test "a plant grows the same wherever it is, and whatever else is growing or baked" {
+  alone = after_years(game_with(slab), 1).beds[1]
+  var busy = Game(1)
+  busy.beds[2] = settled(slab)
+  busy.give(settled("1*" + "1 ".repeat(40)), :okafor)
+  busy.give(settled(slab), :sal)
+  expect busy.bake_for(:okafor)
+  next = after_years(busy, 1)
+  expect next.beds[2] == alone and next.gardens[:sal].plant == alone
+}
+
 test "more neighbors ask as others are served" {
   var game = game_with(slab)
   game.give(settled(slab), :wren)
@@ -117,8 +128,7 @@ test "a frail plant dies in just the years when its own growth kills it" {
   frail = settled("# 1*" + "1 ".repeat(470))
   var deaths = 0
   for seed in 0..60 {
-    var rng = random.stream(seed, first_year)
-    expected = frail.next_year(edit rng)
+    expected = frail.in_spring(first_year + 1, seed)
     deaths += Int(expected is none)
     var at_home = Game { seed, beds: Map() }, next_door = Game { seed, beds: Map() }
     at_home.beds[0] = frail
