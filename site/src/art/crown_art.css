@@ -11,6 +11,10 @@
 .wood { fill: var(--wood); stroke: #45372c; stroke-width: 3 }
 .rot { fill: var(--rot); stroke: rgb(52 48 28 / 0.75); stroke-width: 5 }
 
+.outline, .outline-shadow { fill: none; stroke-linejoin: round; vector-effect: non-scaling-stroke }
+.outline-shadow { stroke: rgb(20 10 0 / 0.5); stroke-width: 3.5 }
+.outline { stroke: white; stroke-width: 1.8; stroke-dasharray: 5 3 }
+
 .collar { fill: rgb(60 22 8 / 0.55) }
 .leaf { fill: #d9d85a; stroke: #8a3a1b; stroke-width: 0.8 }
 .bulb { fill: url(#bud); stroke: #650a22; stroke-width: 0.8 }

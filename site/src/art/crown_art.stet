@@ -3,7 +3,7 @@ import ../rules/blade { Stroke, bud_radius }
 import ../rules/crown { Bud, Crown }
 import ../rules/lattice { Spot }
 import ./crown_shapes { Shapes, thickness }
-import ./outline { noise }
+import ./outline { loops_around, noise, path_of }
 
 // The page draws this once, and the style sheet refers to what's in it.
 pub view ArtSupplies() {
@@ -51,6 +51,14 @@ pub view CrownArt(crown: Crown, faces: [Stroke] = []) {
     </g>
     for spot, bud in crown.buds { <BudArt spot={spot} bud={bud}/> }
   </g>
+}
+
+// Just the edge of a crown, to lay over the picture of what it will become.
+pub view OutlineArt(crown: Crown, faces: [Stroke]) {
+  live edge = path_of(loops_around(Set.of(crown.spots()), faces))
+
+  <path class="outline-shadow" d={@edge}/>
+  <path class="outline" d={@edge}/>
 }
 
 pub view BudArt(spot: Spot, bud: Bud) {

@@ -30,9 +30,11 @@
 }
 h3 { margin: 0; font-size: 1.08rem }
 p { margin: 0 0 0.3rem; font-size: 0.8rem; line-height: 1.35; color: #d5c4aa }
-button { margin-top: auto; min-width: 5.5rem }
+.moves { display: flex; flex-wrap: wrap; justify-content: center; gap: 0.3rem; margin-top: auto }
+button { min-width: 5rem; padding-inline: 0.5rem }
 
 @media (max-width: 30rem) {
   h3 { font-size: 0.9rem }
   p { font-size: 0.72rem }
+  .look { padding-inline: 0.3rem; font-size: 0.8rem }
 }

@@ -8,6 +8,7 @@ import ../rules/plant { Plant }
 import ../rules/wishes { Appraisal }
 import ../state/cutting
 import ../state/play
+import ./look_ahead { LookAhead }
 import ./words { bed_name, contents, weight }
 
 pub view Beds() {
@@ -45,6 +46,7 @@ view BedPlot(bed: Bed, plant: Plant?) {
 }
 
 view Caption(bed: Bed, plant: Plant) {
+  var is_looking = false
   live appraisal = Appraisal.of(plant.crown)
 
   <h3>"{condition(plant)}, {weight(@appraisal.grams)}"</h3>
@@ -57,15 +59,27 @@ view Caption(bed: Bed, plant: Plant) {
       "{plant.stalks().with_noun("stalk", "stalks")} to come"
     }
   </p>
-  if play.game.can_lift(bed) {
+  <div class="moves">
+    if play.game.can_lift(bed) {
+      <button
+        class={if plant.is_crowded() { "primary" } else { "on-dark" }}
+        id="lift-{bed}"
+        aria-label="Lift the {bed_name(bed)}"
+        on.click={cutting.lift(bed)}
+      >
+        <Icon name={icons.shovel}/>"Lift"
+      </button>
+    }
     <button
-      class={if plant.is_crowded() { "primary" } else { "on-dark" }}
-      id="lift-{bed}"
-      aria-label="Lift the {bed_name(bed)}"
-      on.click={cutting.lift(bed)}
+      class="on-dark look"
+      aria-label="Look ahead at the {bed_name(bed)}"
+      on.click={@is_looking = true}
     >
-      <Icon name={icons.shovel}/>"Lift"
+      "Look ahead"
     </button>
+  </div>
+  if @is_looking {
+    <LookAhead name="the {bed_name(bed)}" plant={plant} on.close={@is_looking = false}/>
   }
 }
 

@@ -1,0 +1,24 @@
+import json
+import ./helpers { game_with, settled, slab }
+import ./seasons { pass_year }
+
+test "a plant grows into just what was foreseen, through pies and reloads" {
+  var game = Game(each(0..4))
+  game.beds[0] = settled(slab)
+  foreseen = game.beds.map((bed, plant) => (bed, look_ahead(plant, game)))
+  for years in 0..3 {
+    for neighbor in copy game.wanting_pies { _ = game.bake_for(neighbor) }
+    pass_year(edit game)
+    game = json.decode<Game>(json.encode(game))
+    for (bed, springs) in foreseen { expect game.beds.get(bed) == springs.get(years) }
+  }
+
+  expect game.beds[0].age == 7
+}
+
+test "nothing is foreseen from the spring that a plant dies" {
+  // These are too large to put on root, and all that they have turns to wood in that spring.
+  (age, springs) = each((5, 0), (4, 1), (3, 2))
+  game = game_with("{age}*" + "{age} ".repeat(470))
+  expect look_ahead(game.beds[1], game).size == springs
+}
