@@ -1,6 +1,7 @@
 // What's in store for a plant that's left whole.
 import ./game { Game }
 import ./plant { Plant }
+import ./thriving { Marks, is_thriving }
 
 pub const springs_ahead = 3
 
@@ -18,4 +19,24 @@ pub fn look_ahead(plant: Plant, game: Game) -> List<Plant> {
   }
 
   springs
+}
+
+pub type Outlook = thrives | falls_short(Marks) | dies(spring: Int)
+
+// How a piece that's planted this spring will do by its second.
+pub fn outlook_for(piece: Plant, game: Game) -> Outlook {
+  // This never disagrees with looking ahead.
+  spec springs = look_ahead(piece, game)
+  claim match result {
+    :thrives => springs.size >= 2 and is_thriving(springs[1].crown)
+    :falls_short(marks) => springs.size >= 2
+      and not is_thriving(springs[1].crown)
+      and marks == Marks.of(springs[1].crown)
+    :dies(spring) => springs.size < 2 and spring == game.year + 1 + springs.size
+  }
+
+  first = piece.in_spring(game.year + 1, game.seed) else return :dies(game.year + 1)
+  second = first.in_spring(game.year + 2, game.seed) else return :dies(game.year + 2)
+  marks = Marks.of(second.crown)
+  if marks.thrives() { :thrives } else { :falls_short(marks) }
 }

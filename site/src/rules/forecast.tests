@@ -22,3 +22,10 @@ test "nothing is foreseen from the spring that a plant dies" {
   game = game_with("{age}*" + "{age} ".repeat(470))
   expect look_ahead(game.beds[1], game).size == springs
 }
+
+test "an outlook tells of a death in the first or second spring, and of none later" {
+  (age, death) = each((5, some(1988)), (4, some(1989)), (3, none))
+  game = game_with("{age}*" + "{age} ".repeat(470))
+  outlook = outlook_for(game.beds[1], game)
+  expect if death is some(spring) { outlook == :dies(spring) } else { outlook is :falls_short(_) }
+}

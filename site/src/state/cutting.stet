@@ -6,8 +6,10 @@ import widgets/toasts
 import ../rules/blade { Stroke }
 import ../rules/choices { Choice, choose, follow }
 import ../rules/division { Division }
+import ../rules/forecast { Outlook, outlook_for }
 import ../rules/game { Bed }
 import ../rules/lattice { Point }
+import ../rules/plant { Plant }
 import ../rules/replanting { Home, homes_for, leaves_you_a_plant, suggest_homes }
 import ../rules/wishes { Appraisal }
 import ./play
@@ -26,6 +28,9 @@ pub data Bench {
   plan: List<Home>,
 }
 
+// A piece as it would be planted, and how it will do.
+pub data Prospect { plant: Plant, outlook: Outlook }
+
 pub type Slip = too_short | missed | no_cuts_left
 
 var lifted: Lifted? = none
@@ -33,6 +38,10 @@ var history = undo.History<Lifted>.new()
 var choices = List<Choice>()
 
 pub live bench = @lifted.map(it => bench_with(it))
+
+// There's one of these for each piece that will sprout. They take too long to work out while
+// aiming, so they go by the cuts that have been made.
+pub live prospects = prospects_for(@lifted)
 
 // The line that's being drawn.
 pub var stroke: Stroke? = none
@@ -59,6 +68,15 @@ fn bench_with(now: Lifted) -> Bench {
   var plan = suggest_homes(play.game, now.bed, appraisals)
   follow(edit plan, @choices, pieces, options)
   Bench { bed: now.bed, division: now.division, appraisals, options, plan }
+}
+
+fn prospects_for(on_bench: Lifted?) -> List<Prospect> {
+  now = on_bench else return []
+  parent = play.game.beds.get(now.bed) else return []
+  now.division.pieces.filter_map(piece => {
+    plant = try Plant.from_piece(piece.crown, parent.generation + 1)
+    some(Prospect { plant, outlook: outlook_for(plant, play.game) })
+  })
 }
 
 fn after_cut(before: Lifted?, drawn: Stroke?) -> Lifted? {

@@ -1,6 +1,6 @@
 import json
 import test_tabs { BrowserTab, css, open_tab }
-import ../page_helpers { open_game }
+import ../page_helpers { cut, draw, lift_from, lift_slab, open_game, quarter, quartered_heirloom }
 import ../rules/game { Game }
 import ../rules/helpers { game_with, slab }
 
@@ -51,4 +51,110 @@ test "the focus has somewhere to go if another tab takes the plant that you're l
   tab.press_in("Look ahead at the middle bed", "enter")
   tab.store(:local, "rhubarb", json.encode(Game { ..game_with(slab), beds: Map() }))
   expect tab.count(css("dialog")) == 0 and tab.count(css(":focus")) == 1
+}
+
+// All that's drawn of one crown: its root by age, its wood and rot, and each bud.
+fn drawing(tab: BrowserTab, within: Str) -> List<Text?> {
+  layers = List.filled_by(8, i => tab.attribute(css("{within} .flesh > :nth-child({i + 1})"), "d"))
+  buds = List.filled_by(tab.count(css("{within} .bud")), i => {
+    bud = css("{within} .crown > g:nth-of-type({i + 2})")
+    some("{tab.attribute(bud, "class") else ""} {tab.attribute(bud, "transform") else ""}")
+  })
+
+  layers + buds.sorted_by(bud => bud else "")
+}
+
+fn shown(tab: BrowserTab, rank: Int) -> (List<Text?>, List<Text>) {
+  spring = ".spring:nth-child({rank})"
+  (drawing(tab, spring), tab.texts(css("{spring} :is(h3, dd)")))
+}
+
+test "a piece grows in your bed into just what was shown, with a reload each year" {
+  set_time_limit(2m)
+  tab = quartered_heirloom()
+  tab.click("Look ahead at piece A")
+  springs = [shown(tab, 1), shown(tab, 2), shown(tab, 3)]
+  tab.click("Close")
+  tab.type("Home for piece A", "Your middle bed")
+  tab.click("Plant the pieces")
+  for (picture, figures) in springs {
+    [year, grams, buds, wood, rot, stalks] = figures else panic("a figure is missing")
+    tab.click("On to {year}")
+    tab.reload()
+    expect drawing(tab, ".bed:nth-child(2)") == picture
+    expect tab.has_text(css(".bed:nth-child(2) h3"), ", {grams}")
+    expect tab.texts(css(".bed:nth-child(2) p"))
+      == ["{buds} buds · {wood} wood · {rot} rot {stalks} stalks to come"]
+    if year == "1988" {
+      tab.click("Look ahead at the middle bed")
+      expect shown(tab, 1) == springs[1] and shown(tab, 2) == springs[2]
+      tab.click("Close")
+    }
+  }
+}
+
+test "each row says whether its piece will thrive, by the figures of its second spring" {
+  set_time_limit(2m)
+  tab = quartered_heirloom()
+  expect tab.texts(css(".outlook")) == [
+    "Falls short in 1989: too much rot (300 g)",
+    "Will thrive",
+    "Falls short in 1989: only 3 buds and too much rot (330 g)",
+    "Falls short in 1989: too much rot (420 g)",
+  ]
+
+  for (letter, buds, rot) in [("A", "5", "300 g"), ("B", "4", "40 g"), ("C", "3", "330 g")] {
+    tab.click("Look ahead at piece {letter}")
+    figures = tab.texts(css(".spring:nth-child(2) dd"))
+    expect figures[1] == buds and figures[figures.size - 2] == rot
+    tab.click("Close")
+  }
+}
+
+test "a piece that won't survive the winter says so in its row, and has no pictures" {
+  // Its only bud is on root that's about to turn to wood, and it's too large to put on more.
+  row = "5 ".repeat(20) + "\n " + "5 ".repeat(20) + "\n"
+  tab = lift_from(Game { ..game_with("5*" + row[2..] + row.repeat(12)), year: 1990 })
+  cut(tab, 375.0, -50.0, 375.0, 480.0)
+  expect tab.texts(css(".outlook")) == ["Dies in 1991"]
+  tab.click("Look ahead at piece B")
+  expect tab.texts(css(".death")) == ["It dies in 1991, of age and rot."]
+  expect tab.count(css("dialog svg")) == 0
+}
+
+test "while you aim, only the pieces that the line would change wait for their outlook" {
+  tab = lift_slab()
+  cut(tab, 155.0, -50.0, 155.0, 200.0)
+  right_half = tab.texts(css(".future"))[0]
+  draw(tab, -80.0, 76.0, 60.0, 76.0)
+  waiting = "Finish the cut to see how it will do."
+  expect tab.texts(css(".future")) == [right_half, waiting, waiting]
+  tab.pointer_up()
+  expect tab.count(css(".outlook")) == 3
+}
+
+test "looking ahead by keyboard changes no cut, pick or save, and gives the focus back" {
+  set_time_limit(2m)
+  tab = lift_slab()
+  quarter(tab)
+  tab.type("Home for piece A", "Your right bed")
+  expect tab.is_visible("Look ahead at piece C") and not tab.is_visible("Look ahead at piece B")
+  (rows, save) = (tab.texts(css(".piece-list li")), tab.stored(:local, "rhubarb"))
+  tab.press_in("Home for piece A", "tab")
+  tab.press("enter")
+  expect tab.is_visible("Looking ahead: piece A")
+  for key in each("escape", "tab enter").words() { tab.press(key) }
+  expect tab.count(css("dialog")) == 0 and tab.is_focused("Look ahead at piece A")
+  expect tab.texts(css(".piece-list li")) == rows and tab.stored(:local, "rhubarb") == save
+  expect tab.value("Home for piece A") == "Your right bed"
+  tab.press_in("Undo cut", "enter")
+  expect tab.texts(css(".piece-list strong")) == ["800 g", "800 g"]
+}
+
+test "the rows, and a piece's three springs, fit a phone" {
+  tab = quartered_heirloom()
+  tab.resize(320, 640)
+  expect not tab.overflows_horizontally(css("html"))
+  tab.click("Look ahead at piece C")
+  expect tab.count(css(".spring")) == 3 and not tab.overflows_horizontally(css("dialog"))
 }

@@ -3,7 +3,7 @@ li {
   display: grid;
   grid-template-columns: auto minmax(0, 1fr) auto;
   align-items: center;
-  gap: 0.6rem;
+  gap: 0.2rem 0.6rem;
   margin: 0;
   padding: 0.3rem 0.6rem;
   border-radius: 0.6rem;
@@ -16,10 +16,16 @@ small { display: block; font-size: 0.8rem; color: var(--muted-foreground) }
 .sprouts .letter { background: var(--leaf) }
 .verdict { font-size: 0.85rem; font-style: italic }
 
+/* This is as tall without its button, so that rows don't jump when a line is begun. */
+.future { grid-column: 2 / -1; display: flex; align-items: center; justify-content: space-between; gap: 0.6rem; min-height: 2rem; font-size: 0.85rem }
+.future button { flex: none }
+.thrives { color: var(--leaf); font-weight: 600 }
+.dies { color: var(--rhubarb); font-weight: 600 }
+
 .shares { display: flex; gap: 2px; height: 0.5rem; margin-top: 0.8rem; border-radius: 1rem; overflow: hidden }
 .shares span { background: var(--barren) }
 .shares .sprouts { background: var(--leaf) }
-.tally { margin: 0.4rem 0 0; font-size: 0.82rem; color: var(--muted-foreground) }
+.tally, .standard { margin: 0.4rem 0 0; font-size: 0.82rem; color: var(--muted-foreground) }
 .tally span { display: inline-block }
 
 select { width: 9.3rem; font-size: 0.85rem }

@@ -1,7 +1,11 @@
 // What each piece has in it, and how the pieces add up.
+import ../rules/division { Piece }
 import ../rules/replanting { Home }
+import ../rules/thriving { buds_to_thrive, most_rot_to_thrive }
 import ../state/cutting { Bench }
-import ./words { contents, home_name, piece_letter, weight, why_it_wont_sprout }
+import ../state/play
+import ./look_ahead { LookAhead }
+import ./words { contents, home_name, outlook_words, piece_letter, weight, why_it_wont_sprout }
 
 pub view PieceList(bench: Bench) {
   <section aria-labelledby="pieces-title">
@@ -17,6 +21,7 @@ pub view PieceList(bench: Bench) {
             <span class="verdict">{why_it_wont_sprout(piece)}</span>
           } else if bench.division.cuts > 0 {
             <HomeChoice piece={i} home={bench.plan[i]} options={bench.options[i]}/>
+            <Future name="piece {piece_letter(i)}" piece={bench.division.pieces[i]}/>
           }
         </li>
       }
@@ -42,6 +47,35 @@ view HomeChoice(piece: Size, home: Home, options: [Home]) {
   </select>
 }
 
+view Future(name: Str, piece: Piece) {
+  var is_looking = false
+
+  <div class="future">
+    if cutting.prospects.first_where(it => it.plant.crown == piece.crown) is some(prospect) {
+      <span
+        class="outlook"
+        class.thrives={prospect.outlook is :thrives}
+        class.dies={prospect.outlook is :dies(_)}
+      >
+        {outlook_words(prospect.outlook, play.game.year)}
+      </span>
+      <button class="small" aria-label="Look ahead at {name}" on.click={@is_looking = true}>
+        "Look ahead"
+      </button>
+      if @is_looking {
+        <LookAhead
+          name={name}
+          plant={prospect.plant}
+          faces={piece.faces}
+          on.close={@is_looking = false}
+        />
+      }
+    } else {
+      <span class="muted">"Finish the cut to see how it will do."</span>
+    }
+  </div>
+}
+
 view Tally(bench: Bench) {
   division = bench.division
   kept = division.pieces.sum(piece => piece.crown.living_buds())
@@ -55,5 +89,8 @@ view Tally(bench: Bench) {
   <p class="tally">
     "Together they weigh {weight(bench.appraisals.sum(piece => piece.grams))}, of the {weight(division.whole.grams())} you lifted. "
     <span>"Living buds: {kept} kept, {lost} destroyed."</span>
+  </p>
+  <p class="standard">
+    "To thrive, a piece needs {buds_to_thrive} buds and at most {weight(most_rot_to_thrive)} of rot two springs from now."
   </p>
 }

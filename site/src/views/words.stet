@@ -1,7 +1,9 @@
 // How the page puts things.
+import ../rules/forecast { Outlook }
 import ../rules/game { Bed }
 import ../rules/replanting { Home }
 import ../rules/sprouting { grams_to_sprout }
+import ../rules/thriving { Marks }
 import ../rules/wishes { Appraisal, Need, Wish }
 
 pub fn weight(grams: Int) -> Text { "{grams.with_commas()} g" }
@@ -26,6 +28,21 @@ pub fn contents(piece: Appraisal) -> Text {
 pub fn why_it_wont_sprout(piece: Appraisal) -> Text {
   if piece.living_buds == 0 { return "No living bud" }
   "Needs {weight(grams_to_sprout - piece.root_grams)} more root"
+}
+
+pub fn outlook_words(outlook: Outlook, year: Int) -> Text {
+  match outlook {
+    :thrives => "Will thrive"
+    :falls_short(marks) => "Falls short in {year + 2}: {shortfall_words(marks)}"
+    :dies(spring) => "Dies in {spring}"
+  }
+}
+
+pub fn shortfall_words(marks: Marks) -> Text {
+  var faults = List<Text>()
+  if marks.lacks_buds() { faults.push("only {marks.buds.with_noun("bud", "buds")}") }
+  if marks.is_too_rotten() { faults.push("too much rot ({weight(marks.rot_grams)})") }
+  faults.join(" and ")
 }
 
 fn need_words(need: Need) -> Text {
