@@ -2,6 +2,7 @@
 import json { Json }
 import random
 import ./plant { Plant }
+import ./thriving { Marks }
 import ./village { Neighbor, smith }
 
 pub const first_year = 1987
@@ -13,6 +14,14 @@ pub type Bed = Int where 0 <= it < bed_count
 // `giver` is none if the plant came from you.
 pub data Garden { plant: Plant, giver: Neighbor?, since: Int }
 
+// Dividing starts a plant's age again, so only a whole one is as old as its stay.
+pub fn Garden.has_your_whole_gift(self, year: Int) -> Bool {
+  @giver is none and @since + @plant.age == year
+}
+
+// Its owner won't divide it until it has been judged.
+pub fn Garden.awaits_show(self, year: Int) -> Bool { @has_your_whole_gift(year) and @plant.age < 2 }
+
 pub type Event =
   | inherited
   | divided(pieces: Int, buds_lost: Int)
@@ -22,6 +31,8 @@ pub type Event =
   | baked(who: Neighbor)
   | died_at_home(bed: Bed)
   | died_away(owner: Neighbor)
+  | won_rosette(who: Neighbor)
+  | missed_rosette(who: Neighbor, marks: Marks)
 
 pub data Entry { year: Int, event: Event }
 
@@ -34,6 +45,8 @@ pub data Game {
   wanting_pies: List<Neighbor> = [],
   // Those who've had a pie, and will pass a plant on when theirs is large enough.
   keen: List<Neighbor> = [],
+  // The winner of each rosette that has ever been won.
+  rosettes: List<Neighbor> = [],
   // Last summer's stalks, which don't keep past the next picking.
   stalks: Size = 0,
   has_ground_spade: Bool = false,
@@ -96,6 +109,8 @@ pub fn Game.give(edit self, plant: Plant, to: Neighbor, giver: Neighbor? = none)
   @note(if giver is some(from) { :passed_on(from, to) } else { :gave(to) })
   if @finished_in is none and @bare_gardens().is_empty() { @finished_in = @year }
 }
+
+pub fn Game.rosettes_of(self, neighbor: Neighbor) -> Int { @rosettes.count(it => it == neighbor) }
 
 pub fn Game.cuts_allowed(self) -> Int {
   if @has_ground_spade { 4 } else { 3 }

@@ -30,9 +30,22 @@ pub fn block_with(changes: [Change]) -> Crown {
 }
 
 // A plant of this shape, which is old enough to lift.
-pub fn settled(picture: Str) -> Plant {
-  saved = json.fill(`{"sketch": ?, "age": 4, "generation": 0}`, Sketch.of(drawn(picture)))
+pub fn settled(picture: Str, age: Size = 4) -> Plant {
+  saved = json.fill(`{"sketch": ?, "age": ?, "generation": 0}`, Sketch.of(drawn(picture)), age)
   json.try_decode<Plant>(saved) else panic("that couldn't be alive")
+}
+
+// Rows of 16 cells of young root that make up this weight, with a bud in each corner.
+pub fn four_buds(grams: Int) -> Text {
+  (cells, last_row) = (grams / 10, grams / 160 - 1)
+  var picture = ""
+  for cell in 0..cells {
+    (row, column) = (cell / 16, cell % 16)
+    if column == 0 and row > 0 { picture.add("\n" + " ".repeat(row % 2)) }
+    picture.add(if (row == 0 or row == last_row) and column is 1 | 14 { "1*" } else { "1 " })
+  }
+
+  picture
 }
 
 // A game whose only plant is this one, in the middle bed.

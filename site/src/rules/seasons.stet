@@ -3,6 +3,7 @@ import random { Rng }
 import ./game { Bed, Game, first_year }
 import ./plant { is_a_year_on }
 import ./replanting { Home, plant_at }
+import ./show { hold_show }
 import ./tending { tend_gardens, was_tended }
 import ./village { Neighbor, smith }
 
@@ -32,6 +33,7 @@ pub fn pass_year(edit game: Game) {
   game.year += 1
   grow_beds(edit game)
   grow_gardens(edit game)
+  hold_show(edit game)
   spec grown = game
   tend_gardens(edit game, edit rng)
   ask_for_plants(edit game)

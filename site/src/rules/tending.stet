@@ -3,7 +3,7 @@ import random { Rng }
 import ./blade { Stroke }
 import ./crown { Crown }
 import ./division { Division, are_apart, is_part_of, pieces_are_apart }
-import ./game { Game }
+import ./game { Game, Garden }
 import ./lattice { Point }
 import ./plant { Plant }
 import ./replanting { Home, plant_at }
@@ -29,22 +29,26 @@ spec fn home_for_spare(game: Game, neighbor: Neighbor) -> Home {
   if nearest_bare_garden(game, neighbor) is some(friend) { :neighbor(friend) } else { :compost }
 }
 
-spec fn is_due(plant: Plant, spares_home: Home) -> Bool {
-  plant.crown.grams() >= if spares_home is :compost { 3000 } else { 2000 }
+spec fn is_due(garden: Garden, spares_home: Home, year: Int) -> Bool {
+  not garden.awaits_show(year)
+    and garden.plant.crown.grams() >= if spares_home is :compost { 3000 } else { 2000 }
 }
 
 // All that the neighbors may do in one spring. If you're brought a piece, it's from `donor`.
 pub spec fn was_tended(after: Game, before: Game, donor: Neighbor) -> Bool {
   (every bed, plant in before.beds { identical(after.beds.get(bed), some(plant)) })
     and (every owner, garden in before.gardens {
-      after.gardens.get(owner) is some(now) and is_what_they_keep(now.plant, garden.plant)
+      after.gardens.get(owner) is some(now) and is_what_they_keep(now.plant, garden, before.year)
     })
     and are_gifts_accounted_for(after, before, donor)
 }
 
-// A neighbor keeps a piece of their own plant, or else all of it. A crowded one is only left whole
-// if their cuts would have left nothing to sprout.
-spec fn is_what_they_keep(kept: Plant, parent: Plant) -> Bool {
+// A neighbor keeps all of a gift that's still to be judged. Of any other plant, they keep a piece
+// or else all of it, and a crowded one is only left whole if their cuts would have left nothing to
+// sprout.
+spec fn is_what_they_keep(kept: Plant, garden: Garden, year: Int) -> Bool {
+  parent = garden.plant
+  if garden.awaits_show(year) { return identical(kept, parent) }
   is_piece_of(kept, parent)
     or (identical(kept, parent) and (parent.crown.grams() < 3000 or could_be_ruined(parent.crown)))
 }
@@ -101,7 +105,7 @@ pub fn tend_gardens(edit game: Game, edit rng: Rng) {
     invariant every owner, garden in (old game).gardens {
       game.gardens.get(owner) is some(now)
         and if owners[..at].has(owner) {
-          is_what_they_keep(now.plant, garden.plant)
+          is_what_they_keep(now.plant, garden, game.year)
         } else {
           identical(now, garden)
         }
@@ -149,13 +153,14 @@ pub fn tend_gardens(edit game: Game, edit rng: Rng) {
 // Neighbors divide their own plants when they're crowded, or sooner if there's a reason to share.
 fn tend(edit game: Game, neighbor: Neighbor, edit rng: Rng) {
   require game.gardens.has(neighbor)
-  spec parent = (old game).gardens[neighbor].plant
+  spec garden = (old game).gardens[neighbor]
+  spec parent = garden.plant
   spec spares_home = home_for_spare(old game, neighbor)
-  claim if not is_due(parent, spares_home) { identical(game, old game) }
+  claim if not is_due(garden, spares_home, game.year) { identical(game, old game) }
 
   // The best piece stays, the next best is the spare, and the rest are composted. If none would
   // sprout, the plant is left whole.
-  claim if is_due(parent, spares_home) {
+  claim if is_due(garden, spares_home, game.year) {
     any slant in -steepest_slant..=steepest_slant {
       pieces = best_first(quartered(parent.crown, slant), parent.generation + 1)
       identical(plant_at(game, :neighbor(neighbor)), some(pieces.first() else parent))
@@ -163,13 +168,13 @@ fn tend(edit game: Game, neighbor: Neighbor, edit rng: Rng) {
     }
   }
 
-  claim game.gardens.get(neighbor) is some(now) and is_what_they_keep(now.plant, parent)
+  claim game.gardens.get(neighbor) is some(now) and is_what_they_keep(now.plant, garden, game.year)
   claim game.keeps_score_since(old game)
 
   // No other plant is touched, and a new one shares no root or bud with the piece that's kept.
   claim every bed, plant in (old game).beds { identical(game.beds.get(bed), some(plant)) }
-  claim every owner, garden in (old game).gardens {
-    owner == neighbor or identical(game.gardens.get(owner), some(garden))
+  claim every owner, theirs in (old game).gardens {
+    owner == neighbor or identical(game.gardens.get(owner), some(theirs))
   }
 
   claim every home: Home {
@@ -180,6 +185,7 @@ fn tend(edit game: Game, neighbor: Neighbor, edit rng: Rng) {
     }
   }
 
+  if game.gardens[neighbor].awaits_show(game.year) { return }
   plant = game.gardens[neighbor].plant
   friend = if game.keen.has(neighbor) { nearest_bare_garden(game, neighbor) } else { none }
   would_share = game.beds.is_empty() or friend is not none

@@ -1,7 +1,7 @@
 // What has happened, newest first.
 import ../rules/game { Event }
 import ../state/play
-import ./words { bed_name }
+import ./words { bed_name, shortfall_words }
 
 pub view Diary() {
   entries = play.game.diary
@@ -32,5 +32,8 @@ pub fn event_words(event: Event) -> Text {
     :baked(who) => "You baked {who.title} a pie."
     :died_at_home(bed) => "The crown in your {bed_name(bed)} died of age and rot."
     :died_away(owner) => "{owner.title} lost their plant to age and rot."
+    :won_rosette(who) => "Your gift to {who.title} won a rosette at the show."
+    :missed_rosette(who, marks) =>
+      "Your gift to {who.title} missed a rosette at the show, with {shortfall_words(marks)}."
   }
 }

@@ -51,7 +51,7 @@ fn advice(game: Game) -> Str {
   } else if has_crowded_bed(game) {
     "A crowded crown gives half the stalks, and rot gets into it. It's time to divide."
   } else if game.beds.is_empty() {
-    "Your beds are bare. A neighbor will bring you a piece when theirs is large enough."
+    "Your beds are bare. A neighbor will bring you a piece when theirs is large enough, and isn't waiting for the show."
   } else if game.beds.all((_, plant) => plant.age == 0) {
     "Each piece will grow on from the shape that you cut. Give it a few years."
   } else {
