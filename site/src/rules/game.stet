@@ -47,6 +47,8 @@ pub data Game {
   keen: List<Neighbor> = [],
   // The winner of each rosette that has ever been won.
   rosettes: List<Neighbor> = [],
+  // Each entry is a rosette whose winner has yet to pass a plant on for it.
+  proud: List<Neighbor> = [],
   // Last summer's stalks, which don't keep past the next picking.
   stalks: Size = 0,
   has_ground_spade: Bool = false,
@@ -112,6 +114,24 @@ pub fn Game.give(edit self, plant: Plant, to: Neighbor, giver: Neighbor? = none)
 
 pub fn Game.rosettes_of(self, neighbor: Neighbor) -> Int { @rosettes.count(it => it == neighbor) }
 
+// There's one for each pie and each rosette that they haven't yet repaid.
+pub fn Game.plants_owed_by(self, neighbor: Neighbor) -> Int {
+  @keen.count(it => it == neighbor) + @proud.count(it => it == neighbor)
+}
+
+// A pie is repaid first, since its eater asks for no other until then.
+pub fn Game.cross_off_plant(edit self, neighbor: Neighbor) {
+  proved require @plants_owed_by(neighbor) > 0
+  claim every it: Neighbor {
+    @plants_owed_by(it) == (old self).plants_owed_by(it) - Int(it == neighbor)
+  }
+
+  claim identical(self, Game { ..old self, keen: @keen, proud: @proud })
+
+  edit debts = if @keen.has(neighbor) { @keen } else { @proud }
+  _ = debts.remove(debts.find(neighbor) else panic("they owe a plant"))
+}
+
 pub fn Game.cuts_allowed(self) -> Int {
   if @has_ground_spade { 4 } else { 3 }
 }
@@ -149,6 +169,13 @@ pub fn Game.bake_for(edit self, neighbor: Neighbor) -> Bool {
   claim if not result { identical(self, old self) }
   claim identical(@beds, old @beds) and identical(@gardens, old @gardens)
   claim @year == old @year and @finished_in == old @finished_in
+  claim @seed == old @seed and identical(@rosettes, old @rosettes)
+
+  // A pie earns one plant from its eater, unless it earns a ground spade.
+  claim every it: Neighbor {
+    is_earned = result and it == neighbor and @has_ground_spade == old @has_ground_spade
+    @plants_owed_by(it) == (old self).plants_owed_by(it) + Int(is_earned)
+  }
 
   if not @wanting_pies.has(neighbor) or @stalks < stalks_per_pie { return false }
   @stalks -= stalks_per_pie

@@ -14,10 +14,17 @@ pub spec fn wins_rosette(game: Game, neighbor: Neighbor) -> Bool {
 
 pub fn hold_show(edit game: Game) {
   claim every it: Neighbor {
-    game.rosettes_of(it) == (old game).rosettes_of(it) + Int(wins_rosette(old game, it))
+    won = Int(wins_rosette(old game, it))
+    game.rosettes_of(it) == (old game).rosettes_of(it) + won
+      and game.plants_owed_by(it) == (old game).plants_owed_by(it) + won
   }
 
-  claim identical(game, Game { ..old game, rosettes: game.rosettes, diary: game.diary })
+  claim identical(game, Game {
+    ..old game,
+    rosettes: game.rosettes,
+    proud: game.proud,
+    diary: game.diary,
+  })
 
   for neighbor in game.gardens.keys() { judge(edit game, neighbor) }
 }
@@ -28,5 +35,6 @@ fn judge(edit game: Game, neighbor: Neighbor) {
   marks = Marks.of(garden.plant.crown)
   if not marks.thrives() { return game.note(:missed_rosette(neighbor, marks)) }
   game.rosettes.push(neighbor)
+  game.proud.push(neighbor)
   game.note(:won_rosette(neighbor))
 }

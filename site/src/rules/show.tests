@@ -115,3 +115,58 @@ test "a gift that an older game divided in its first year isn't judged" {
   game.year += 1
   expect verdicts(after_years(game, 3)).is_empty()
 }
+
+fn years_of_passing_on(game: Game) -> List<Int> {
+  game.diary.filter(entry => entry.event is :passed_on(_, _)).map(entry => entry.year)
+}
+
+test "a winner with 2,100 g passes a piece on that spring, and that piece isn't judged" {
+  game = with_gift(four_buds(500), :wren)
+  expect look_ahead(game.gardens[:wren].plant, game)[1].crown.grams() == 2100
+  judged = after_years(game, 2)
+  expect judged.diary.filter(it => it.year == 1989).map(it => it.event)
+    == [:won_rosette(:wren), :passed_on(:wren, :amos)]
+  later = after_years(judged, 6)
+  expect verdicts(later) == [(1989, :won_rosette(:wren))] and years_of_passing_on(later) == [1989]
+}
+
+test "a winner with 1,900 g passes a piece on in the first spring that it weighs 2,000 g" {
+  judged = after_years(with_gift("1*1 1 1 ".repeat(4) + "1 ".repeat(14), :wren), 2)
+  expect judged.rosettes == [:wren] and judged.gardens[:wren].plant.crown.grams() == 1900
+  expect years_of_passing_on(after_years(judged, 5)) == [1990]
+}
+
+test "a gift that misses earns no plant" {
+  later = after_years(with_gift(four_buds(500).replace("1 1 1 1 1 ", "1 # 1 1 1 "), :wren), 8)
+  expect verdicts(later) is [(1989, :missed_rosette(:wren, _))] and later.gardens.size == 1
+}
+
+test "a pie and a rosette earn two plants, in different springs, and no third" {
+  var game = with_gift(four_buds(2300), :okafor)
+  expect game.bake_for(:okafor)
+  next = after_years(game, 1)
+  expect next.gardens[:okafor].plant.crown.grams() == 3100 and next.gardens.size == 1
+  judged = after_years(next, 1)
+  expect judged.rosettes == [:okafor] and judged.plants_owed_by(:okafor) == 1
+  kept = look_ahead(judged.gardens[:okafor].plant, judged)
+  wait = kept.find_where(it => it.crown.grams() >= 2000) else panic("it's slow to grow")
+  later = after_years(judged, 10)
+  expect years_of_passing_on(later) == [1989, 1990 + wait] and later.rosettes == [:okafor]
+}
+
+test "a piece for your bare beds doesn't repay a rosette" {
+  judged = after_years(Game { ..with_gift(four_buds(500), :wren), beds: Map() }, 2)
+  expect judged.beds.size == 1 and judged.plants_owed_by(:wren) == 1
+}
+
+test "two rosettes are repaid one at a time" {
+  var game = Game { ..game_with(slab), proud: [:wren, :wren] }
+  game.give(settled(slab), :wren)
+  expect after_years(game, 1).proud == [:wren]
+}
+
+test "owing a plant for a rosette doesn't stop a neighbor from asking for a pie" {
+  var game = Game { ..game_with(slab), wanting_pies: [], proud: [:wren] }
+  game.give(settled("1*" + "1 ".repeat(40)), :wren)
+  expect after_years(game, 1).wanting_pies == [:wren]
+}

@@ -25,7 +25,7 @@ spec fn is_piece_of(piece: Plant, parent: Plant) -> Bool {
 // Where this neighbor's spare piece would go: to you if your beds are bare, or else to a friend.
 spec fn home_for_spare(game: Game, neighbor: Neighbor) -> Home {
   if game.beds.is_empty() { return :bed(1) }
-  if not game.keen.has(neighbor) { return :compost }
+  if game.plants_owed_by(neighbor) == 0 { return :compost }
   if nearest_bare_garden(game, neighbor) is some(friend) { :neighbor(friend) } else { :compost }
 }
 
@@ -187,7 +187,12 @@ fn tend(edit game: Game, neighbor: Neighbor, edit rng: Rng) {
 
   if game.gardens[neighbor].awaits_show(game.year) { return }
   plant = game.gardens[neighbor].plant
-  friend = if game.keen.has(neighbor) { nearest_bare_garden(game, neighbor) } else { none }
+  friend = if game.plants_owed_by(neighbor) > 0 {
+    nearest_bare_garden(game, neighbor)
+  } else {
+    none
+  }
+
   would_share = game.beds.is_empty() or friend is not none
   if not plant.is_crowded() and not (would_share and plant.crown.grams() >= grams_to_share) {
     return
@@ -202,7 +207,7 @@ fn tend(edit game: Game, neighbor: Neighbor, edit rng: Rng) {
     game.note(:gave_back(neighbor))
   } else if friend is some(to) {
     game.give(spare, to, giver: neighbor)
-    game.keen.retain(other => other != neighbor)
+    game.cross_off_plant(neighbor)
   }
 }
 
