@@ -10,6 +10,7 @@
   --ink: #33261f;
   --rhubarb: #b81f48;
   --leaf: #3f7a33;
+  --rosette: #2c56a8;
   --barren: #7b7066;
   --root: #dca465;
   --wood: #857260;

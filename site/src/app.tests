@@ -48,6 +48,11 @@ test "planting the last garden ends the game" {
   )
 }
 
+test "the winner's banner counts the rosettes" {
+  tab = open_game(Game { ..game_with(slab), finished_in: 1987, rosettes: [:sal, :pym, :sal] })
+  expect tab.has_text(css(".ending"), "Your gifts have won 3 rosettes.")
+}
+
 test "a clump that's left alone dies out, and there's a way to begin again" {
   tab = open_game(game_with("5*" + "5 ".repeat(470)))
   tab.click("On to 1988")

@@ -2,6 +2,7 @@
 import ../rules/game { first_year }
 import ../rules/spread { Spread }
 import ../state/play
+import ./words { rosette_words }
 
 pub view Ending() {
   game = play.game
@@ -22,6 +23,7 @@ pub view Ending() {
         <p>
           "It took {years.with_noun("year", "years")}. {verdict(years)} "
           "Some of it is now {Spread.of(game).generations.with_noun("division", "divisions")} away from her clump. "
+          "Your gifts have won {rosette_words(game.rosettes.size)}. "
           "You can garden on for as long as you like."
         </p>
       </div>

@@ -158,3 +158,28 @@ test "the rows, and a piece's three springs, fit a phone" {
   tab.click("Look ahead at piece C")
   expect tab.count(css(".spring")) == 3 and not tab.overflows_horizontally(css("dialog"))
 }
+
+test "a piece grows next door into just what was shown, and wins just if its row said so" {
+  set_time_limit(2m)
+  (letter, verdict) = each(
+    ("A", "missed a rosette at the show, with too much rot (300 g)"),
+    ("B", "won a rosette at the show"),
+  )
+
+  tab = quartered_heirloom()
+  tab.click("Look ahead at piece {letter}")
+  (picture, _) = shown(tab, 1)
+  tab.click("Close")
+  tab.type("Home for piece C", "Compost")
+  tab.type("Home for piece D", "Your right bed")
+  tab.type("Home for piece {letter}", "Mrs Okafor")
+  tab.click("Plant the pieces")
+  tab.click("Bake a pie for Mrs Okafor")
+  tab.click("On to 1988")
+  tab.click("Visit Mrs Okafor")
+  expect drawing(tab, ".visit") == picture
+  tab.click("Close")
+  tab.click("On to 1989")
+  expect tab.has_text(css(".diary"), "Your gift to Mrs Okafor {verdict}.")
+  expect tab.count(css("[aria-label='Visit Mrs Okafor'] .rosette")) == Int(letter == "B")
+}

@@ -33,3 +33,5 @@ svg.village { display: block; width: 100% }
 .bubble > circle { stroke: white; stroke-width: 2 }
 .for-plant > circle { fill: var(--leaf) }
 .for-pie > circle { fill: var(--rhubarb) }
+.rosette > circle { fill: var(--rosette) }
+.rosette text { fill: var(--rosette); stroke: white; stroke-width: 4; paint-order: stroke; font: 700 18px var(--font-sans); text-anchor: middle }

@@ -8,6 +8,7 @@ import ../rules/spread { Spread }
 import ../rules/village { Neighbor, cottage }
 import ../state/play
 import ./visit { Visit }
+import ./words { rosette_words }
 
 pub view VillageMap() {
   var visiting: Neighbor? = none
@@ -48,12 +49,14 @@ pub view VillageMap() {
 
 view Address(neighbor: Neighbor, on.visit) {
   game = play.game
+  rosettes = game.rosettes_of(neighbor)
 
   <g
     class="address"
     role="button"
     tabindex="0"
     aria-label="Visit {neighbor.title}"
+    aria-description={if rosettes > 0 { some(rosette_words(rosettes)) } else { none }}
     on.click={on.visit()}
     on.keydown.enter.prevent={on.visit()}
     on.keydown.space.prevent={on.visit()}
@@ -68,6 +71,12 @@ view Address(neighbor: Neighbor, on.visit) {
     if game.wanting_pies.has(neighbor) {
       <g class="bubble for-pie" transform="translate({neighbor.x - 36} {neighbor.y - 36})">
         <circle r="15"/><Icon name={icons.cooking_pot} x="-10" y="-10" width="20" height="20"/>
+      </g>
+    }
+    if rosettes > 0 {
+      <g class="bubble rosette" transform="translate({neighbor.x - 46} {neighbor.y + 4})">
+        <circle r="15"/><Icon name={icons.award} x="-11" y="-11" width="22" height="22"/>
+        if rosettes > 1 { <text x="-13" y="-9">"{rosettes}"</text> }
       </g>
     }
   </g>

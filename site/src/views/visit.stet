@@ -1,14 +1,15 @@
 // A look over one neighbor's fence.
+import icons { Icon }
 import widgets/dialog
 import ../art/crown_art { CrownArt }
 import ../art/crown_shapes { Frame }
-import ../rules/game { Garden }
+import ../rules/game { Game, Garden }
 import ../rules/tending { grams_to_share }
 import ../rules/village { Neighbor }
 import ../rules/wishes { Appraisal }
 import ../state/play
 import ./voices { plea }
-import ./words { contents, weight, wish_words }
+import ./words { contents, rosette_words, weight, wish_words }
 
 pub view Visit(neighbor: Neighbor, on.close) {
   game = play.game
@@ -26,14 +27,24 @@ pub view Visit(neighbor: Neighbor, on.close) {
           <strong>{wish_words(neighbor.wish)}</strong>
         </p>
       }
-      if game.keen.has(neighbor) and not game.bare_gardens().is_empty() {
-        <p>
-          "Has had your pie, and will pass a piece on from a crown of {weight(grams_to_share)}."
+      if game.rosettes.has(neighbor) {
+        <p class="rosettes">
+          <Icon name={icons.award}/>"Has won {rosette_words(game.rosettes_of(neighbor))} at the show."
         </p>
+      }
+      if game.plants_owed_by(neighbor) > 0 and not game.bare_gardens().is_empty() {
+        <p class="debt">{debt_words(game, neighbor)}</p>
       }
       <button on.click={on.close()}>"Close"</button>
     </div>
   </dialog.Dialog>
+}
+
+fn debt_words(game: Game, neighbor: Neighbor) -> Text {
+  (owed, crown) = (game.plants_owed_by(neighbor), "a crown of {weight(grams_to_share)}")
+  if owed > 1 { return "Owes {owed} plants, and will pass on one a spring, each from {crown}." }
+  reason = if game.keen.has(neighbor) { "Has had your pie" } else { "Owes a plant for a rosette" }
+  "{reason}, and will pass a piece on from {crown}."
 }
 
 view TheirPlant(garden: Garden) {
@@ -47,4 +58,7 @@ view TheirPlant(garden: Garden) {
     if garden.giver is some(giver) { "{giver.title} gave it" } else { "You gave it" }
     " in {garden.since}. It's {garden.plant.generation.with_noun("division", "divisions")} away from Gran's clump."
   </p>
+  if garden.awaits_show(play.game.year) {
+    <p class="due">"It's due to be judged in {garden.since + 2}, and will be left whole until then."</p>
+  }
 }

@@ -45,6 +45,8 @@ pub fn shortfall_words(marks: Marks) -> Text {
   faults.join(" and ")
 }
 
+pub fn rosette_words(count: Int) -> Text { count.with_noun("rosette", "rosettes") }
+
 fn need_words(need: Need) -> Text {
   match need {
     :buds(at_least) => "{at_least}+ buds"
