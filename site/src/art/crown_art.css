@@ -3,7 +3,9 @@
 .crown path { fill-rule: evenodd; stroke-linejoin: round }
 .crown .trailing-roots { fill: #96602f; fill-rule: nonzero; stroke: #4a2a12; stroke-width: 1.2 }
 .underside { fill: #573116; stroke: #573116; stroke-width: 1 }
-.cut-face { fill: #ffd070; stroke: #ffd070; stroke-width: 4 }
+.cut-root { fill: #ffd070; stroke: #ffd070; stroke-width: 4 }
+.cut-wood { fill: #a8957f; stroke: #a8957f; stroke-width: 4 }
+.cut-rot { fill: #3d2c38; stroke: #3d2c38; stroke-width: 4 }
 
 .flesh { filter: url(#lumpy) }
 .root { fill: var(--root) }

@@ -42,7 +42,9 @@ pub view CrownArt(crown: Crown, faces: [Stroke] = []) {
     <path class="trailing-roots" d={@shapes.trailing_roots}/>
     <path class="underside" d={@shapes.body} transform="translate(0 {thickness})"/>
     <path class="underside" d={@shapes.body} transform="translate(0 {thickness / 2.0})"/>
-    <path class="cut-face" d={@shapes.cut_faces}/>
+    <path class="cut-root" d={@shapes.cut_root}/>
+    <path class="cut-wood" d={@shapes.cut_wood}/>
+    <path class="cut-rot" d={@shapes.cut_rot}/>
     <g class="flesh">
       <path class="root" d={@shapes.body}/>
       for age, ring in @shapes.rings key age { <path class="ring" d={ring}/> }

@@ -15,7 +15,9 @@ pub data Shapes {
   rings: List<Text>,
   wood: Text,
   rot: Text,
-  cut_faces: Text,
+  cut_root: Text,
+  cut_wood: Text,
+  cut_rot: Text,
   trailing_roots: Text,
 }
 
@@ -26,7 +28,9 @@ pub fn Shapes.of(crown: Crown, faces: [Stroke]) -> Shapes {
     rings: List.filled_by(oldest_root, i => region(crown, faces, it => is_older_than(it, i))),
     wood: region(crown, faces, tissue => tissue is :wood),
     rot: region(crown, faces, tissue => tissue is :rot),
-    cut_faces: edge.map(cut_faces).join(""),
+    cut_root: cut_faces(crown, edge, tissue => tissue is :root(_)),
+    cut_wood: cut_faces(crown, edge, tissue => tissue is :wood),
+    cut_rot: cut_faces(crown, edge, tissue => tissue is :rot),
     trailing_roots: edge
       .flat_map(it => it.filter_map(corner => trailing_root(crown, corner)))
       .join(""),
@@ -41,17 +45,25 @@ fn region(crown: Crown, faces: [Stroke], belongs: fn(Tissue) -> Bool) -> Text {
   path_of(loops_around(Set.of(crown.spots().filter(spot => belongs(crown.cells[spot]))), faces))
 }
 
-// The pale wall that the spade leaves, as a strip under each stretch of cut edge.
-fn cut_faces(corners: [Corner]) -> Text {
+// The wall that the spade leaves in one kind of tissue, as a strip under each stretch of cut edge.
+// A stretch can join two cells, so each has the half that's beside it.
+fn cut_faces(crown: Crown, edge: [List<Corner>], belongs: fn(Tissue) -> Bool) -> Text {
   var path = ""
-  for i, corner in corners {
-    next = corners[(i + 1) % corners.size]
-    if corner.is_cut and next.is_cut {
-      path.add("M{xy(corner.at)}L{xy(next.at)}v{thickness}L{xy(corner.at + vec2(0.0, thickness))}Z")
+  for corners in edge {
+    for i, corner in corners {
+      next = corners[(i + 1) % corners.size]
+      if not corner.is_cut or not next.is_cut { continue }
+      halfway = (corner.at + next.at) * 0.5
+      if belongs(crown.cells[corner.cell]) { path.add(strip_under(corner.at, halfway)) }
+      if belongs(crown.cells[next.cell]) { path.add(strip_under(halfway, next.at)) }
     }
   }
 
   path
+}
+
+fn strip_under(from: Vec, to: Vec) -> Text {
+  "M{xy(from)}L{xy(to)}v{thickness}L{xy(from + vec2(0.0, thickness))}Z"
 }
 
 // A few places on the healthy, uncut edge trail a tapering root. These are only decoration.

@@ -1,5 +1,6 @@
 import test_tabs { BrowserTab, css, wait }
-import ../page_helpers { cut, draw, lift_slab, pixel_of }
+import ../page_helpers { cut, draw, lift_from, lift_slab, pixel_of }
+import ../rules/helpers { game_with }
 
 with test_tabs
 
@@ -81,4 +82,18 @@ test "the mat keeps its place and size, whatever is said around it" {
   }
 
   expect tab.is_visible("That's all your cuts. Undo one to try another line.")
+}
+
+test "a cut face shows the root, wood and rot that the spade went through" {
+  set_time_limit(2m)
+  row = "1*1 1 1 1 1 = = 1 1 # # 1 1 1 1"
+  tab = lift_from(game_with("{row}\n {row}\n".repeat(3)))
+  tab.set_reduced_motion(true)
+  cut(tab, -50.0, 42.0, 360.0, 42.0)
+  wait(1s)
+
+  // The top half comes first. It has moved up by 6, and its wall hangs 13 below the line.
+  expect is_drawn_at(tab, css(".piece:first-child .cut-wood"), 130.0, 42.0)
+  expect is_drawn_at(tab, css(".piece:first-child .cut-rot"), 210.0, 42.0)
+  expect is_drawn_at(tab, css(".piece:first-child .cut-root"), 150.0, 42.0)
 }
