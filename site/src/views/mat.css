@@ -15,6 +15,7 @@ svg { position: absolute; inset: 0; width: 100%; height: 100%; pointer-events: n
 @starting-style { .piece { translate: 0 0 !important } }
 
 .scar { stroke: #b3123a; stroke-width: 4.5; stroke-linecap: round }
+.stump { fill: #4f433b; stroke: #b5a595; stroke-width: 1.5 }
 .stroke { stroke: white; stroke-width: 2.5; stroke-linecap: round }
 .stroke-end { fill: white }
 .reach { stroke: #fff3c9; stroke-width: 5; stroke-dasharray: 9 5; opacity: 0.85 }

@@ -101,7 +101,12 @@ view Pieces(bench: Bench, frame: Frame) {
         <CrownArt crown={piece.crown} faces={piece.faces}/>
         for spot in bench.division.destroyed.keys() if piece.crown.cells.has(spot) key spot {
           at = spot.center()
-          <path class="scar" d="M{at.x} {at.y}m-7-7l14 14m0-14l-14 14"/>
+          // A dead bud was no loss, and the tally doesn't count it.
+          if bench.division.whole.buds[spot] is :living {
+            <path class="scar" d="M{at.x} {at.y}m-7-7l14 14m0-14l-14 14"/>
+          } else {
+            <circle class="stump" cx={at.x} cy={at.y} r="5"/>
+          }
         }
       </g>
     }

@@ -35,13 +35,20 @@ test "each letter is on its own piece" {
   expect is_drawn_at(tab, css(".tag", text: "B"), 60.0, 68.0)
 }
 
-test "the preview shows the whole cut, the bud that it will take, and then the scar" {
+test "the preview shows the whole cut, the bud that it will take, and then the stump" {
   tab = halved_slab()
   draw(tab, 200.0, 119.0, 230.0, 119.0)
   expect is_drawn_at(tab, css(".reach"), 255.0, 119.0)
   expect is_drawn_at(tab, css(".doomed"), 250.0, 119.0)
   tab.pointer_up()
-  expect tab.count(css(".scar")) == 1 and tab.count(css(".bud-dead")) == 0
+  expect tab.count(css(".stump")) == 1 and tab.count(css(".bud-dead")) == 0
+}
+
+test "there's a cross for each living bud that's destroyed, and none for a dead one" {
+  tab = lift_slab()
+  cut(tab, -50.0, 119.0, 360.0, 119.0)
+  expect tab.has_text(css(".tally"), "3 kept, 1 destroyed")
+  expect tab.count(css(".scar")) == 1 and tab.count(css(".stump")) == 1
 }
 
 test "in a small window, a drag that's aimed clear of the buds spares them" {
