@@ -31,6 +31,8 @@ button.on-dark { color: inherit; background: rgb(255 255 255 / 0.12) }
 button.on-dark:enabled:hover { background: rgb(255 255 255 / 0.24) }
 dialog { color: var(--ink); background: var(--sheet) }
 
+.unbroken { white-space: nowrap }
+
 .app { max-width: 88rem; margin: 0 auto; padding: 0 clamp(0.6rem, 2vw, 1.75rem) 1.5rem }
 
 @media (prefers-reduced-motion: reduce) {

@@ -9,7 +9,7 @@ import ../rules/wishes { Appraisal }
 import ../state/cutting
 import ../state/play
 import ./look_ahead { LookAhead }
-import ./words { bed_name, contents, weight }
+import ./words { Contents, bed_name, weight }
 
 pub view Beds() {
   <ul class="beds" aria-label="Your beds">
@@ -49,9 +49,9 @@ view Caption(bed: Bed, plant: Plant) {
   var is_looking = false
   live appraisal = Appraisal.of(plant.crown)
 
-  <h3>"{condition(plant)}, {weight(@appraisal.grams)}"</h3>
+  <h3>"{condition(plant)}, "<span class="unbroken">{weight(@appraisal.grams)}</span></h3>
   <p>
-    {contents(@appraisal)}
+    <Contents piece={@appraisal}/>
     <br/>
     if plant.age == 0 {
       "No picking this year"

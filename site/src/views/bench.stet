@@ -6,6 +6,7 @@ import ../state/play
 import ./mat { Mat }
 import ./piece_list { PieceList }
 import ./requests { WishList }
+import ./words { unbroken }
 
 pub view BenchScreen(bench: Bench) {
   fn put_back() {
@@ -56,7 +57,7 @@ fn hint(bench: Bench) -> Text {
     some(:missed) => "That line didn't part anything, so it cost no cut."
     some(:no_cuts_left) => "That's all your cuts. Undo one to try another line."
     none if cutting.stroke is not none => "A bud on the line will be destroyed. Escape cancels."
-    none if bench.division.cuts == 0 => "Drag a line across the crown. Each piece needs a living bud joined to {grams_to_sprout} g of healthy root."
+    none if bench.division.cuts == 0 => "Drag a line across the crown. Each piece needs a living bud joined to {unbroken("{grams_to_sprout} g of healthy root")}."
     none if cutting.cuts_left > 0 =>
       "The spade goes right through each piece that your line touches."
     none => "Check where each piece is going, and then plant them."

@@ -21,3 +21,9 @@ test "a year brings growth and the stalks that were promised, and is saved" {
   tab.click("On to 1989")
   expect tab.is_visible("Crowded, 3,200 g") and tab.has_text(css("#advice"), "crowded")
 }
+
+test "starved buds are listed apart from the others" {
+  tab = open_game(game_with("1*" + "1 ".repeat(40) + "= 1*"))
+  expect tab.texts(css(".bed:nth-child(2) p"))
+    == ["1 bud · 1 starved bud · 10 g wood 2 stalks to come"]
+}

@@ -17,7 +17,8 @@ pub view Help(on.close) {
       </dd>
       <dt>"Sprouting"</dt>
       <dd>
-        "A piece needs a living bud that's joined to {weight(grams_to_sprout)} of healthy root. "
+        "A piece needs a living bud that's joined to "
+        <span class="unbroken">"{weight(grams_to_sprout)} of healthy root"</span>". "
         "Root on the far side of wood or rot is no use to it. A bud with too little is starved, and gives no stalks."
       </dd>
       <dt>"Growing"</dt>

@@ -162,7 +162,7 @@ test "the rows, and a piece's three springs, fit a phone" {
 test "a piece grows next door into just what was shown, and wins just if its row said so" {
   set_time_limit(2m)
   (letter, verdict) = each(
-    ("A", "missed a rosette at the show, with too much rot (300 g)"),
+    ("A", "missed a rosette at the show, with too much rot\u{a0}(300\u{a0}g)"),
     ("B", "won a rosette at the show"),
   )
 

@@ -5,7 +5,7 @@ import ../rules/thriving { buds_to_thrive, most_rot_to_thrive }
 import ../state/cutting { Bench }
 import ../state/play
 import ./look_ahead { LookAhead }
-import ./words { contents, home_name, outlook_words, piece_letter, weight, why_it_wont_sprout }
+import ./words { Contents, home_name, outlook_words, piece_letter, weight, why_it_wont_sprout }
 
 pub view PieceList(bench: Bench) {
   <section aria-labelledby="pieces-title">
@@ -16,7 +16,9 @@ pub view PieceList(bench: Bench) {
       for i, piece in bench.appraisals key i {
         <li class.sprouts={piece.sprouts}>
           <b class="letter">{piece_letter(i)}</b>
-          <div><strong>{weight(piece.grams)}</strong>" "<small>{contents(piece)}</small></div>
+          <div>
+            <strong>{weight(piece.grams)}</strong>" "<small><Contents piece={piece}/></small>
+          </div>
           if not piece.sprouts {
             <span class="verdict">{why_it_wont_sprout(piece)}</span>
           } else if bench.division.cuts > 0 {
@@ -91,6 +93,7 @@ view Tally(bench: Bench) {
     <span>"Living buds: {kept} kept, {lost} destroyed."</span>
   </p>
   <p class="standard">
-    "To thrive, a piece needs {buds_to_thrive} buds and at most {weight(most_rot_to_thrive)} of rot two springs from now."
+    "To thrive, a piece needs {buds_to_thrive} buds and at most "
+    <span class="unbroken">"{weight(most_rot_to_thrive)} of rot"</span>" two springs from now."
   </p>
 }

@@ -1,5 +1,5 @@
 import test_tabs { BrowserTab, css, open_tab }
-import ../page_helpers { cut, lift_from, lift_slab, quarter }
+import ../page_helpers { cut, lift_from, lift_slab, quarter, quartered_heirloom }
 import ../rules/game { Game }
 import ../rules/helpers { game_with, settled, slab }
 
@@ -132,4 +132,13 @@ test "after the last plant is composted, the keys still lead on" {
   expect tab.count(css(":focus")) == 1
   tab.press("tab")
   expect tab.is_focused("Begin with a new clump")
+}
+
+test "a weight stays on one line with its noun, even on a small phone" {
+  tab = quartered_heirloom()
+  tab.resize(320, 640)
+  one_line = tab.bounding_box(css(".piece-list li:first-child strong")).height
+  for words in ["180 g wood", "390 g wood", "140 g wood", "150 g rot", "100 g rot"] {
+    expect tab.bounding_box(css(".piece-list small span", text: words)).height <= one_line
+  }
 }

@@ -9,7 +9,7 @@ import ../rules/village { Neighbor }
 import ../rules/wishes { Appraisal }
 import ../state/play
 import ./voices { plea }
-import ./words { contents, rosette_words, weight, wish_words }
+import ./words { Contents, rosette_words, weight, wish_words }
 
 pub view Visit(neighbor: Neighbor, on.close) {
   game = play.game
@@ -29,7 +29,8 @@ pub view Visit(neighbor: Neighbor, on.close) {
       }
       if game.rosettes.has(neighbor) {
         <p class="rosettes">
-          <Icon name={icons.award}/>"Has won {rosette_words(game.rosettes_of(neighbor))} at the show."
+          <Icon name={icons.award}/>
+          "Has won {rosette_words(game.rosettes_of(neighbor))} at the show."
         </p>
       }
       if game.plants_owed_by(neighbor) > 0 and not game.bare_gardens().is_empty() {
@@ -42,7 +43,10 @@ pub view Visit(neighbor: Neighbor, on.close) {
 
 fn debt_words(game: Game, neighbor: Neighbor) -> Text {
   (owed, crown) = (game.plants_owed_by(neighbor), "a crown of {weight(grams_to_share)}")
-  if owed > 1 { return "Owes {owed} plants, and will pass on one a spring, each from {crown}." }
+  if owed > 1 {
+    return "Owes {owed} plants, and will pass on one a spring, each from {crown}."
+  }
+
   reason = if game.keen.has(neighbor) { "Has had your pie" } else { "Owes a plant for a rosette" }
   "{reason}, and will pass a piece on from {crown}."
 }
@@ -53,12 +57,14 @@ view TheirPlant(garden: Garden) {
   <svg viewBox={Frame.around(crown, 1.3, 400.0).view_box()} role="img" aria-label="Their crown">
     <CrownArt crown={crown}/>
   </svg>
-  <p><strong>{weight(crown.grams())}</strong>" · {contents(Appraisal.of(crown))}"</p>
+  <p><strong>{weight(crown.grams())}</strong>" · "<Contents piece={Appraisal.of(crown)}/></p>
   <p>
     if garden.giver is some(giver) { "{giver.title} gave it" } else { "You gave it" }
     " in {garden.since}. It's {garden.plant.generation.with_noun("division", "divisions")} away from Gran's clump."
   </p>
   if garden.awaits_show(play.game.year) {
-    <p class="due">"It's due to be judged in {garden.since + 2}, and will be left whole until then."</p>
+    <p class="due">
+      "It's due to be judged in {garden.since + 2}, and will be left whole until then."
+    </p>
   }
 }

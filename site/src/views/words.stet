@@ -8,6 +8,9 @@ import ../rules/wishes { Appraisal, Need, Wish }
 
 pub fn weight(grams: Int) -> Text { "{grams.with_commas()} g" }
 
+// Keeps these words on one line where there can be no markup, as in a toast.
+pub fn unbroken(words: Str) -> Text { words.replace(" ", "\u{a0}") }
+
 pub fn bed_name(bed: Bed) -> Str { ["left bed", "middle bed", "right bed"][bed] }
 
 pub fn piece_letter(index: Size) -> Text {
@@ -15,14 +18,18 @@ pub fn piece_letter(index: Size) -> Text {
   if index < 26 { letter } else { "{letter}{index / 26 + 1}" }
 }
 
-pub fn contents(piece: Appraisal) -> Text {
+pub view Contents(piece: Appraisal) {
   starved = piece.living_buds - piece.fed_buds
-  var parts = List<Text>()
-  if piece.fed_buds > 0 or starved == 0 { parts.push(piece.fed_buds.with_noun("bud", "buds")) }
-  if starved > 0 { parts.push(starved.with_noun("starved bud", "starved buds")) }
-  if piece.wood_grams > 0 { parts.push("{weight(piece.wood_grams)} wood") }
-  if piece.rot_grams > 0 { parts.push("{weight(piece.rot_grams)} rot") }
-  parts.join(" · ")
+
+  if piece.fed_buds > 0 or starved == 0 { {piece.fed_buds.with_noun("bud", "buds")} }
+  if piece.fed_buds > 0 and starved > 0 { " · " }
+  if starved > 0 { {starved.with_noun("starved bud", "starved buds")} }
+  if piece.wood_grams > 0 {
+    " · "<span class="unbroken">"{weight(piece.wood_grams)} wood"</span>
+  }
+  if piece.rot_grams > 0 {
+    " · "<span class="unbroken">"{weight(piece.rot_grams)} rot"</span>
+  }
 }
 
 pub fn why_it_wont_sprout(piece: Appraisal) -> Text {
@@ -41,7 +48,10 @@ pub fn outlook_words(outlook: Outlook, year: Int) -> Text {
 pub fn shortfall_words(marks: Marks) -> Text {
   var faults = List<Text>()
   if marks.lacks_buds() { faults.push("only {marks.buds.with_noun("bud", "buds")}") }
-  if marks.is_too_rotten() { faults.push("too much rot ({weight(marks.rot_grams)})") }
+  if marks.is_too_rotten() {
+    faults.push("too much " + unbroken("rot ({weight(marks.rot_grams)})"))
+  }
+
   faults.join(" and ")
 }
 
