@@ -4,6 +4,8 @@ import ../rules/crown { oldest_root }
 import ../rules/game { stalks_per_pie }
 import ../rules/growth { crowded_grams }
 import ../rules/sprouting { grams_to_sprout }
+import ../rules/tending { grams_to_share }
+import ../rules/thriving { buds_to_thrive, most_rot_to_thrive }
 import ./words { weight }
 
 pub view Help(on.close) {
@@ -26,11 +28,28 @@ pub view Help(on.close) {
         "New root swells near the buds. After {oldest_root + 1} years it turns to wood, and any rot that you leave will spread. "
         "At {weight(crowded_grams)} a crown is crowded, and one that's never divided dies."
       </dd>
+      <dt>"Looking ahead"</dt>
+      <dd>
+        "“Look ahead” shows the next three springs of a piece or a plant, or when it will die. "
+        "If it's left whole it will grow just so, wherever it's planted and whatever else you do. Looking changes nothing."
+      </dd>
+      <dt>"Thriving"</dt>
+      <dd>
+        "A piece thrives if, two springs after it's planted, it has at least {buds_to_thrive} living buds that aren't starved, and at most "
+        <span class="unbroken">"{weight(most_rot_to_thrive)} of rot"</span>
+        ". Once you've made a cut, each piece's row says whether it will."
+      </dd>
       <dt>"Pies"</dt>
       <dd>
         "A bud gives two stalks a summer, or one if it's crowded, or none in the year it's planted. "
         "A pie takes {stalks_per_pie}, and stalks keep only until the next picking. "
         "A neighbor who's had a pie will pass a plant to the nearest bare garden, however fussy its owner."
+      </dd>
+      <dt>"The village show"</dt>
+      <dd>
+        "Each piece that you give is left whole for two springs, and then judged once. Your own plants, and pieces that neighbors pass on, aren't judged. "
+        "A gift that thrives wins a rosette for good, and its winner passes a plant on, as for a pie, once theirs weighs {weight(grams_to_share)}. "
+        "Someone with a pie and a rosette owes two, and gives at most one a spring."
       </dd>
     </dl>
     <button class="primary" on.click={on.close()}>"Back to the garden"</button>
