@@ -21,22 +21,45 @@ pub fn look_ahead(plant: Plant, game: Game) -> List<Plant> {
   springs
 }
 
+// Left whole from this spring, it's alive and thriving two springs later.
+pub spec fn will_thrive(piece: Plant, game: Game) -> Bool {
+  game.year + 2 <= Int.max_value()
+    and piece.in_spring(game.year + 1, game.seed) is some(first)
+    and first.in_spring(game.year + 2, game.seed) is some(second)
+    and is_thriving(second.crown)
+}
+
 pub type Outlook = thrives | falls_short(Marks) | dies(spring: Int)
 
 // How a piece that's planted this spring will do by its second.
 pub fn outlook_for(piece: Plant, game: Game) -> Outlook {
+  claim (result is :thrives) == will_thrive(piece, game)
+
   // This never disagrees with looking ahead.
-  spec springs = look_ahead(piece, game)
-  claim match result {
-    :thrives => springs.size >= 2 and is_thriving(springs[1].crown)
-    :falls_short(marks) => springs.size >= 2
-      and not is_thriving(springs[1].crown)
-      and marks == Marks.of(springs[1].crown)
-    :dies(spring) => springs.size < 2 and spring == game.year + 1 + springs.size
+  claim if look_ahead(piece, game) returns springs {
+    match result {
+      :thrives => springs.size >= 2 and is_thriving(springs[1].crown)
+      :falls_short(marks) => springs.size >= 2
+        and not is_thriving(springs[1].crown)
+        and marks == Marks.of(springs[1].crown)
+      :dies(spring) => springs.size < 2 and spring == game.year + 1 + springs.size
+    }
   }
 
   first = piece.in_spring(game.year + 1, game.seed) else return :dies(game.year + 1)
   second = first.in_spring(game.year + 2, game.seed) else return :dies(game.year + 2)
   marks = Marks.of(second.crown)
   if marks.thrives() { :thrives } else { :falls_short(marks) }
+}
+
+// A year later, looking ahead shows the same two springs again.
+pub proof fn later_look_agrees(plant: Plant, game: Game, next_game: Game) {
+  require next_game.year == game.year + 1 and next_game.seed == game.seed
+  claim if look_ahead(plant, game) returns springs {
+    if springs.first() is some(next) {
+      if look_ahead(next, next_game) returns later {
+        identical(later.get(0), springs.get(1)) and identical(later.get(1), springs.get(2))
+      }
+    }
+  }
 }

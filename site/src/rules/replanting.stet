@@ -1,8 +1,10 @@
 // Finding a home for each piece of a divided crown.
 import ./crown { Crown }
 import ./division { Division }
+import ./forecast { will_thrive }
 import ./game { Bed, Game, Garden, bed_count }
 import ./plant { Plant }
+import ./show { is_set_to_win }
 import ./sprouting { is_viable }
 import ./village { Neighbor }
 import ./wishes { Appraisal }
@@ -86,6 +88,26 @@ pub fn replanted(game: Game, lifted: Bed, division: Division, homes: [Home]) -> 
 
   claim if succeeds { result.year == game.year and result.keeps_score_since(game) }
 
+  // A gift is set to win just if it will thrive, and nobody else's chances change.
+  claim if succeeds {
+    every it: Neighbor {
+      is_set_to_win(result, it)
+        == if homes.has(:neighbor(it)) {
+          will_thrive(result.gardens[it].plant, game)
+        } else {
+          is_set_to_win(game, it)
+        }
+    }
+  }
+
+  claim if succeeds {
+    result.seed == game.seed
+      and identical(
+        (result.rosettes, result.keen, result.proud),
+        (game.rosettes, game.keen, game.proud),
+      )
+  }
+
   var next = copy game
   parent = next.beds.swap_remove(lifted) else fail Refusal.not_that_crown
   if parent.crown != division.whole.value or parent.age == 0 { fail Refusal.not_that_crown }
@@ -104,6 +126,14 @@ pub fn replanted(game: Game, lifted: Bed, division: Division, homes: [Home]) -> 
     invariant every other: Neighbor {
       homes[..i].has(:neighbor(other))
         or next.wanting_plants.has(other) == game.wanting_plants.has(other)
+    }
+
+    invariant every other: Neighbor {
+      if homes[..i].has(:neighbor(other)) {
+        next.gardens.get(other) is some(gift) and gift.giver is none and gift.since == game.year
+      } else {
+        identical(next.gardens.get(other), game.gardens.get(other))
+      }
     }
 
     settle(edit next, division.pieces[i].crown, parent.generation + 1, home)

@@ -1,10 +1,11 @@
 // All that happens between one spring and the next.
 import random { Rng }
+import ./forecast { look_ahead }
 import ./game { Bed, Game, first_year }
 import ./plant { is_a_year_on }
 import ./replanting { Home, plant_at }
-import ./show { hold_show }
-import ./tending { tend_gardens, was_tended }
+import ./show { hold_show, is_set_to_win, wins_rosette }
+import ./tending { has_tended_garden, stays_tended, tend_gardens, tends_each_garden, was_tended }
 import ./village { Neighbor, smith }
 
 const most_plant_wishes = 3
@@ -22,10 +23,26 @@ pub fn pass_year(edit game: Game) {
   claim game.keeps_score_since(old game)
 
   // Every plant grows or dies where it is, and then the neighbors divide theirs. So no living plant
-  // is replaced by someone else's, and none comes from nowhere.
-  claim any grown: Game {
-    (every home: Home { has_grown_at(home, grown, old game, game.year) })
-      and any donor: Neighbor { was_tended(game, grown, donor) }
+  // is replaced by someone else's, and none comes from nowhere. In between, each new rosette adds
+  // one plant to what its winner owes, and nothing else does.
+  claim any grown: Game { is_halfway(grown, game, old game) }
+
+  // Each plant is now just what looking ahead showed, unless a neighbor has divided it.
+  claim every home: Home {
+    if plant_at(old game, home) is some(plant)
+        and look_ahead(plant, old game).first() is some(shown) {
+      plant_at(game, home) is some(now)
+        and (identical(now, shown) or (home is :neighbor(_) and now.age == 0))
+    }
+  }
+
+  // No rosette is ever taken back. A gift that's set to win stays so until it becomes one rosette,
+  // and there's no other way to get one.
+  claim every it: Neighbor { game.rosettes_of(it) >= (old game).rosettes_of(it) }
+  claim every it: Neighbor {
+    is_dated_ahead(old game, it)
+      or game.rosettes_of(it) + Int(is_set_to_win(game, it))
+        == (old game).rosettes_of(it) + Int(is_set_to_win(old game, it))
   }
 
   var rng = random.stream(game.seed, game.year)
@@ -33,22 +50,100 @@ pub fn pass_year(edit game: Game) {
   game.year += 1
   grow_beds(edit game)
   grow_gardens(edit game)
+  spec unjudged = game
+  prove every it: Neighbor { has_grown_at(:neighbor(it), game, old game, game.year) }
+  prove every it: Bed { has_grown_at(:bed(it), game, old game, game.year) }
   hold_show(edit game)
   spec grown = game
+  proof has_grown_everywhere(unjudged, grown, old game, game.year)
   tend_gardens(edit game, edit rng)
+  spec tended = game
+  prove every it: Neighbor { has_tended_garden(it, tended, grown) } by {
+    tends_each_garden(it, tended, grown)
+  }
+
   ask_for_plants(edit game)
   ask_for_a_pie(edit game, edit rng)
   game.diary.remove_range(0, max(0, game.diary.size - diary_length))
-  prove every home: Home { has_grown_at(home, grown, old game, game.year) }
+  prove every donor: Neighbor {
+    if was_tended(tended, grown, donor) { was_tended(game, grown, donor) }
+  } by {
+    stays_tended(game, tended, grown, donor)
+  }
+
+  prove every it: Neighbor {
+    grown.plants_owed_by(it) - (old game).plants_owed_by(it) == Int(wins_rosette(unjudged, it))
+      and game.rosettes_of(it) - (old game).rosettes_of(it) == Int(wins_rosette(unjudged, it))
+  }
+
+  prove every it: Neighbor {
+    if not is_dated_ahead(old game, it) {
+      Int(wins_rosette(unjudged, it)) + Int(is_set_to_win(game, it))
+        == Int(is_set_to_win(old game, it))
+    }
+  } by {
+    promise_is_kept(it, old game, unjudged, game)
+  }
+
+  prove any donor: Neighbor { was_tended(game, grown, donor) }
+  prove is_halfway(grown, game, old game)
+  prove every home: Home {
+    if plant_at(grown, home) is some(shown) {
+      plant_at(game, home) is some(now)
+        and (identical(now, shown) or (home is :neighbor(_) and now.age == 0))
+    }
+  } by {
+    cases home
+  }
+}
+
+// This is the game after the growth and the show, and before anyone divides.
+spec fn is_halfway(grown: Game, after: Game, before: Game) -> Bool {
+  (every home: Home { has_grown_at(home, grown, before, after.year) })
+    and grown.year == after.year
+    and (every it: Neighbor {
+      grown.plants_owed_by(it) - before.plants_owed_by(it)
+        == after.rosettes_of(it) - before.rosettes_of(it)
+    })
+    and any donor: Neighbor { was_tended(after, grown, donor) }
+}
+
+// Only a save that's been edited by hand has a plant that was given in a year that's still to come.
+spec fn is_dated_ahead(game: Game, owner: Neighbor) -> Bool {
+  game.gardens.get(owner) is some(garden) and garden.since > game.year
 }
 
 // A plant here has had its own year's growth, and has gone if that killed it. Bare soil stays bare.
 spec fn has_grown_at(home: Home, after: Game, before: Game, spring: Int) -> Bool {
+  if home is :neighbor(owner) and after.gardens.get(owner) is some(now) {
+    was = before.gardens.get(owner) else return false
+    if now.giver != was.giver or now.since != was.since { return false }
+  }
+
   match plant_at(before, home) {
     some(plant) => is_a_year_on(plant_at(after, home), plant)
       and identical(plant_at(after, home), plant.in_spring(spring, before.seed))
     none => plant_at(after, home) is none
   }
+}
+
+proof fn has_grown_everywhere(unjudged: Game, grown: Game, before: Game, spring: Int) {
+  require every it: Neighbor { has_grown_at(:neighbor(it), unjudged, before, spring) }
+  require every it: Bed { has_grown_at(:bed(it), unjudged, before, spring) }
+  require identical(grown.beds, unjudged.beds) and identical(grown.gardens, unjudged.gardens)
+  claim every home: Home { has_grown_at(home, grown, before, spring) }
+
+  prove every home: Home { has_grown_at(home, unjudged, before, spring) } by { cases home }
+}
+
+// A gift that was set to win has now won or is still set to, and no other has become so.
+proof fn promise_is_kept(owner: Neighbor, before: Game, grown: Game, after: Game) {
+  require grown.year == before.year + 1 and after.year == grown.year and after.seed == before.seed
+  require has_grown_at(:neighbor(owner), grown, before, grown.year)
+  require not is_dated_ahead(before, owner)
+  require has_tended_garden(owner, after, grown)
+  claim Int(wins_rosette(grown, owner)) + Int(is_set_to_win(after, owner))
+    == Int(is_set_to_win(before, owner))
 }
 
 fn grow_beds(edit game: Game) {
@@ -98,6 +193,8 @@ fn grow_gardens(edit game: Game) {
 }
 
 fn ask_for_plants(edit game: Game) {
+  claim identical(game, Game { ..old game, wanting_plants: game.wanting_plants })
+
   for neighbor in game.bare_gardens() {
     if game.wanting_plants.size < most_plant_wishes and not game.wanting_plants.has(neighbor) {
       game.wanting_plants.push(neighbor)

@@ -29,8 +29,13 @@ spec fn home_for_spare(game: Game, neighbor: Neighbor) -> Home {
   if nearest_bare_garden(game, neighbor) is some(friend) { :neighbor(friend) } else { :compost }
 }
 
+// You gave it this spring or last, and it hasn't been divided.
+spec fn is_still_to_be_judged(garden: Garden, year: Int) -> Bool {
+  garden.giver is none and 0 <= year - garden.since <= 1 and garden.plant.age == year - garden.since
+}
+
 spec fn is_due(garden: Garden, spares_home: Home, year: Int) -> Bool {
-  not garden.awaits_show(year)
+  not is_still_to_be_judged(garden, year)
     and garden.plant.crown.grams() >= if spares_home is :compost { 3000 } else { 2000 }
 }
 
@@ -38,17 +43,35 @@ spec fn is_due(garden: Garden, spares_home: Home, year: Int) -> Bool {
 pub spec fn was_tended(after: Game, before: Game, donor: Neighbor) -> Bool {
   (every bed, plant in before.beds { identical(after.beds.get(bed), some(plant)) })
     and (every owner, garden in before.gardens {
-      after.gardens.get(owner) is some(now) and is_what_they_keep(now.plant, garden, before.year)
+      after.gardens.get(owner) is some(now) and is_what_they_keep(now, garden, before.year)
     })
     and are_gifts_accounted_for(after, before, donor)
+    and are_debts_repaid(after, before)
+}
+
+// Whoever passes a plant on owed one, and now owes one fewer. Nobody else's debts change.
+spec fn are_debts_repaid(after: Game, before: Game) -> Bool {
+  every giver: Neighbor {
+    after.plants_owed_by(giver) + Int(has_passed_on(giver, after, before))
+      == before.plants_owed_by(giver)
+  }
+}
+
+spec fn has_passed_on(giver: Neighbor, after: Game, before: Game) -> Bool {
+  any to: Neighbor { new_giver(to, after, before) == giver }
+}
+
+spec fn new_giver(to: Neighbor, after: Game, before: Game) -> Neighbor? {
+  if before.gardens.has(to) { none } else { after.gardens.get(to)?.giver }
 }
 
 // A neighbor keeps all of a gift that's still to be judged. Of any other plant, they keep a piece
 // or else all of it, and a crowded one is only left whole if their cuts would have left nothing to
 // sprout.
-spec fn is_what_they_keep(kept: Plant, garden: Garden, year: Int) -> Bool {
-  parent = garden.plant
-  if garden.awaits_show(year) { return identical(kept, parent) }
+spec fn is_what_they_keep(now: Garden, garden: Garden, year: Int) -> Bool {
+  (kept, parent) = (now.plant, garden.plant)
+  if now.giver != garden.giver or now.since != garden.since { return false }
+  if is_still_to_be_judged(garden, year) { return identical(kept, parent) }
   is_piece_of(kept, parent)
     or (identical(kept, parent) and (parent.crown.grams() < 3000 or could_be_ruined(parent.crown)))
 }
@@ -94,8 +117,41 @@ spec fn is_spare_from(giver: Neighbor, home: Home, after: Game, before: Game) ->
     and are_apart(has.plant.crown, spare.crown)
 }
 
+// What `was_tended` means for one garden. A plant that's new there isn't from you.
+pub spec fn has_tended_garden(owner: Neighbor, after: Game, before: Game) -> Bool {
+  match before.gardens.get(owner) {
+    some(garden) =>
+      after.gardens.get(owner) is some(now) and is_what_they_keep(now, garden, before.year)
+    none => not after.gardens.has(owner) or after.gardens[owner].giver is not none
+  }
+}
+
+pub proof fn tends_each_garden(owner: Neighbor, after: Game, before: Game) {
+  require any donor: Neighbor { was_tended(after, before, donor) }
+  claim has_tended_garden(owner, after, before)
+
+  prove is_newly_planted(:neighbor(owner), after, before)
+    == (after.gardens.has(owner) and not before.gardens.has(owner))
+}
+
+// Only the plants and the debts have any bearing on it.
+pub proof fn stays_tended(later: Game, after: Game, before: Game, donor: Neighbor) {
+  require was_tended(after, before, donor)
+  require identical(later.beds, after.beds) and identical(later.gardens, after.gardens)
+  require identical(later.keen, after.keen) and identical(later.proud, after.proud)
+  claim was_tended(later, before, donor)
+
+  prove every to: Neighbor { new_giver(to, later, before) == new_giver(to, after, before) }
+  prove every giver: Neighbor {
+    has_passed_on(giver, later, before) == has_passed_on(giver, after, before)
+  }
+
+  prove every home: Home { identical(plant_at(later, home), plant_at(after, home)) }
+}
+
 pub fn tend_gardens(edit game: Game, edit rng: Rng) {
   claim any donor: Neighbor { was_tended(game, old game, donor) }
+  claim identical(game.rosettes, old game.rosettes)
   claim game.keeps_score_since(old game)
 
   spec var donor = Neighbor.okafor
@@ -105,7 +161,7 @@ pub fn tend_gardens(edit game: Game, edit rng: Rng) {
     invariant every owner, garden in (old game).gardens {
       game.gardens.get(owner) is some(now)
         and if owners[..at].has(owner) {
-          is_what_they_keep(now.plant, garden, game.year)
+          is_what_they_keep(now, garden, game.year)
         } else {
           identical(now, garden)
         }
@@ -113,6 +169,11 @@ pub fn tend_gardens(edit game: Game, edit rng: Rng) {
 
     invariant game.keeps_score_since(old game)
     invariant are_gifts_accounted_for(game, old game, donor)
+    invariant are_debts_repaid(game, old game)
+    invariant every giver: Neighbor {
+      owners[..at].has(giver) or not has_passed_on(giver, game, old game)
+    }
+
     invariant every home: Home {
       if is_newly_planted(home, game, old game) {
         giver_to(home, game, donor) is some(giver) and owners[..at].has(giver)
@@ -147,6 +208,45 @@ pub fn tend_gardens(edit game: Game, edit rng: Rng) {
           and is_spare_from(giver, home, game, old game)
       }
     }
+
+    proof debts_add_up(old game, earlier, game, neighbor)
+  }
+}
+
+// A neighbor's one turn of the spring can be added to the turns that came before it.
+proof fn debts_add_up(start: Game, earlier: Game, after: Game, neighbor: Neighbor) {
+  require are_debts_repaid(earlier, start) and are_debts_repaid(after, earlier)
+  require every owner, _ in start.gardens { earlier.gardens.has(owner) }
+  require every owner, garden in earlier.gardens {
+    after.gardens.get(owner) is some(now) and now.giver == garden.giver
+  }
+
+  require not has_passed_on(neighbor, earlier, start)
+  require every owner, garden in after.gardens {
+    earlier.gardens.has(owner) or garden.giver == neighbor
+  }
+
+  claim are_debts_repaid(after, start)
+  claim every giver: Neighbor {
+    giver == neighbor or has_passed_on(giver, after, start) == has_passed_on(giver, earlier, start)
+  }
+
+  prove every to: Neighbor {
+    new_giver(to, after, start)
+      == if earlier.gardens.has(to) {
+        new_giver(to, earlier, start)
+      } else {
+        new_giver(to, after, earlier)
+      }
+  }
+
+  prove every giver: Neighbor {
+    has_passed_on(giver, after, start)
+      == (has_passed_on(giver, earlier, start) or has_passed_on(giver, after, earlier))
+  }
+
+  prove every giver: Neighbor {
+    giver == neighbor or not has_passed_on(giver, after, earlier)
   }
 }
 
@@ -168,13 +268,17 @@ fn tend(edit game: Game, neighbor: Neighbor, edit rng: Rng) {
     }
   }
 
-  claim game.gardens.get(neighbor) is some(now) and is_what_they_keep(now.plant, garden, game.year)
-  claim game.keeps_score_since(old game)
+  claim game.gardens.get(neighbor) is some(now) and is_what_they_keep(now, garden, game.year)
+  claim game.keeps_score_since(old game) and are_debts_repaid(game, old game)
 
   // No other plant is touched, and a new one shares no root or bud with the piece that's kept.
   claim every bed, plant in (old game).beds { identical(game.beds.get(bed), some(plant)) }
   claim every owner, theirs in (old game).gardens {
     owner == neighbor or identical(game.gardens.get(owner), some(theirs))
+  }
+
+  claim every owner, theirs in game.gardens {
+    (old game).gardens.has(owner) or theirs.giver == neighbor
   }
 
   claim every home: Home {
