@@ -133,7 +133,7 @@ proof fn has_grown_everywhere(unjudged: Game, grown: Game, before: Game, spring:
   require identical(grown.beds, unjudged.beds) and identical(grown.gardens, unjudged.gardens)
   claim every home: Home { has_grown_at(home, grown, before, spring) }
 
-  prove every home: Home { has_grown_at(home, unjudged, before, spring) } by { cases home }
+  prove every home: Home { has_grown_at(home, unjudged, before, spring) }
 }
 
 // A gift that was set to win has now won or is still set to, and no other has become so.

@@ -141,7 +141,6 @@ pub proof fn stays_tended(later: Game, after: Game, before: Game, donor: Neighbo
   require identical(later.keen, after.keen) and identical(later.proud, after.proud)
   claim was_tended(later, before, donor)
 
-  prove every to: Neighbor { new_giver(to, later, before) == new_giver(to, after, before) }
   prove every giver: Neighbor {
     has_passed_on(giver, later, before) == has_passed_on(giver, after, before)
   }
@@ -167,17 +166,10 @@ pub fn tend_gardens(edit game: Game, edit rng: Rng) {
         }
     }
 
-    invariant game.keeps_score_since(old game)
     invariant are_gifts_accounted_for(game, old game, donor)
     invariant are_debts_repaid(game, old game)
     invariant every giver: Neighbor {
       owners[..at].has(giver) or not has_passed_on(giver, game, old game)
-    }
-
-    invariant every home: Home {
-      if is_newly_planted(home, game, old game) {
-        giver_to(home, game, donor) is some(giver) and owners[..at].has(giver)
-      }
     }
 
     spec earlier_donor = donor
@@ -243,10 +235,6 @@ proof fn debts_add_up(start: Game, earlier: Game, after: Game, neighbor: Neighbo
   prove every giver: Neighbor {
     has_passed_on(giver, after, start)
       == (has_passed_on(giver, earlier, start) or has_passed_on(giver, after, earlier))
-  }
-
-  prove every giver: Neighbor {
-    giver == neighbor or not has_passed_on(giver, after, earlier)
   }
 }
 
