@@ -1,6 +1,7 @@
 import json
 import ./blade { Stroke }
 import ./division { Division }
+import ./forecast { outlook_for }
 import ./game { Event }
 import ./helpers { game_with, settled, slab }
 import ./lattice { Point }
@@ -211,4 +212,40 @@ fn played_by_luck(seed: Int) -> Game {
 test "even a careless gardener can fill the village" {
   set_time_limit(2m)
   expect played_by_luck(each(1, 2)).finished_in is not none
+}
+
+test "in a whole game, gifts win just as foretold, and only pies and rosettes earn plants" {
+  set_time_limit(2m)
+  seed = each(3, 4)
+  var game = Game(seed), rng = random.new(seed)
+  var foretold = List<(Int, Neighbor)>(), owed = Map<Neighbor, Int>(), passed_on = 0
+  for _ in 0..16 {
+    for bed in game.beds.keys() {
+      if game.beds[bed].is_crowded() { game = divide_by_luck(game, bed, edit rng) }
+    }
+
+    for event in news(game) {
+      if event is :gave(to) and outlook_for(game.gardens[to].plant, game) is :thrives {
+        foretold.push((game.year + 2, to))
+      }
+    }
+
+    for neighbor in copy game.wanting_pies {
+      is_for_spade = game.would_grind_spade(neighbor)
+      if game.bake_for(neighbor) and not is_for_spade { owed.get_or_insert(neighbor, 0) += 1 }
+    }
+
+    game = json.decode<Game>(json.encode(game))
+    pass_year(edit game)
+    for neighbor in Neighbor.all {
+      wins = news(game).count(event => event == :won_rosette(neighbor))
+      gifts = news(game).count(event => event is :passed_on(from, _) and from == neighbor)
+      owed.get_or_insert(neighbor, 0) += wins - gifts
+      passed_on += gifts
+      expect wins == Int(foretold.has((game.year, neighbor))) and gifts <= 1
+      expect owed[neighbor] >= 0 and game.plants_owed_by(neighbor) == owed[neighbor]
+    }
+  }
+
+  expect game.rosettes.size > 0 and passed_on > 0
 }
