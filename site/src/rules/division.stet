@@ -2,6 +2,10 @@
 import ./blade { Stroke }
 import ./crown { Crown }
 import ./lattice { Point, Spot, patch_around }
+import ./sprouting { is_viable }
+
+// A piece that weighs this much or less is a crumb.
+pub const heaviest_crumb = 100
 
 pub data Piece {
   crown: Crown,
@@ -42,15 +46,19 @@ spec fn add_up_to(pieces: [Piece], whole: Crown) -> Bool {
 pub type Division {
   pub readonly whole: Frozen<Crown>,
   pub readonly pieces: List<Piece>,
+  // These have been swept off the mat, and so are no longer among the pieces.
+  pub readonly crumbs: List<Piece>,
   pub readonly destroyed: Set<Spot>,
   pub readonly cuts: Int,
 }
-  // The cut pieces add up to the original crown.
-  claim add_up_to(@pieces, @whole)
-  // Each bud belongs to exactly one piece or is destroyed, and never both.
+  // The cut pieces and the crumbs add up to the original crown.
+  claim add_up_to(@pieces + @crumbs, @whole)
+  // Each bud belongs to exactly one piece or crumb, or else is destroyed, and never both.
   claim every spot: Spot {
-    holding_bud(@pieces, spot) + Int(@destroyed.has(spot)) == Int(@whole.buds.has(spot))
+    holding_bud(@pieces + @crumbs, spot) + Int(@destroyed.has(spot)) == Int(@whole.buds.has(spot))
   }
+  // Nothing that could have been planted is ever swept away.
+  claim every crumb in @crumbs { not is_viable(crumb.crown) }
 
 pub proof fn pieces_are_apart(division: Division) {
   claim every i, a in division.pieces {
@@ -60,9 +68,15 @@ pub proof fn pieces_are_apart(division: Division) {
 
 pub fn Division.new(whole: Crown) -> Division {
   claim identical(result.whole.value, whole) and result.destroyed.is_empty()
-  claim result.cuts == 0 and result.pieces.size == 1
+  claim result.cuts == 0 and result.pieces.size == 1 and result.crumbs.is_empty()
 
-  Division { whole: Frozen.of(whole), pieces: [Piece { crown: whole }], destroyed: Set(), cuts: 0 }
+  Division {
+    whole: Frozen.of(whole),
+    pieces: [Piece { crown: whole }],
+    crumbs: [],
+    destroyed: Set(),
+    cuts: 0,
+  }
 }
 
 pub fn Division.living_buds_lost(self) -> Int {
@@ -83,6 +97,9 @@ pub fn Division.after(self, stroke: Stroke) -> Division? {
   claim if result is some(next) {
     identical(next.whole, @whole) and next.cuts == @cuts + 1 and next.pieces.size > @pieces.size
   }
+
+  // No line touches a crumb that's been swept up.
+  claim if result is some(next) { identical(next.crumbs, @crumbs) }
 
   // A bud is destroyed by the blade, and by nothing else.
   claim if result is some(next) {
@@ -123,7 +140,7 @@ pub fn Division.after(self, stroke: Stroke) -> Division? {
   }
 
   if pieces.size <= @pieces.size { return none }
-  Division { whole: @whole, pieces, destroyed, cuts: @cuts + 1 }
+  Division { whole: @whole, pieces, crumbs: copy @crumbs, destroyed, cuts: @cuts + 1 }
 }
 
 spec fn loses_bud(pieces: [Piece], spot: Spot, stroke: Stroke) -> Bool {
@@ -190,10 +207,24 @@ fn lumps(crown: Crown, offset: Point, faces: [Stroke]) -> List<Piece> {
   pieces
 }
 
+fn Piece.is_crumb(self) -> Bool { @crown.grams() <= heaviest_crumb }
+
+// Takes the crumbs out from among the pieces. Only you do this, since a neighbor has no mat.
+pub fn Division.sweep(edit self) {
+  // Just what weighs 100 g or less is swept. The other pieces are unchanged, and keep their order.
+  claim identical(@pieces, (old @pieces).filter(it => it.crown.grams() > 100))
+  claim identical(@crumbs, old @crumbs + (old @pieces).filter(it => it.crown.grams() <= 100))
+  claim identical(@whole, old @whole) and identical(@destroyed, old @destroyed)
+  claim @cuts == old @cuts
+
+  @crumbs += @pieces.filter(piece => piece.is_crumb())
+  @pieces.retain(piece => not piece.is_crumb())
+}
+
 // Pushes each piece out from the middle, so that there's room to see it and to cut it again.
 pub fn Division.spread_out(edit self) {
   claim identical(@whole, old @whole) and identical(@destroyed, old @destroyed)
-  claim @cuts == old @cuts and @pieces.size == old @pieces.size
+  claim @cuts == old @cuts and @pieces.size == old @pieces.size and identical(@crumbs, old @crumbs)
   claim every i, piece in old @pieces { identical(@pieces[i].crown, piece.crown) }
 
   middle = @whole.middle()

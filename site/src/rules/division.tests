@@ -100,3 +100,41 @@ test "each piece is one lump, on one side of each of its cuts" (
     }
   }
 }
+
+fn Division.then_swept(self, stroke: Stroke) -> Division {
+  var next = @then(stroke)
+  next.sweep()
+  next
+}
+
+fn Division.crumb_weights(self) -> List<Int> { @crumbs.map(crumb => crumb.crown.grams()) }
+
+// One row of 400 g, with a bud on its first cell and another on its last.
+const strip = "1*" + "1 ".repeat(38) + "1*"
+
+test "100 g is a crumb, and 110 g isn't" {
+  trimmed = Division(drawn(strip)).then_swept(down_at(190))
+  expect trimmed.weights() == [300] and trimmed.crumb_weights() == [100] and trimmed.cuts == 1
+  parted = Division(drawn(strip)).then_swept(down_at(210))
+  expect parted.weights() == [110, 290] and parted.crumbs.is_empty()
+}
+
+test "a line across where a crumb lay cuts nothing" {
+  expect Division(drawn(strip)).then(down_at(190)).after(down_at(90)) is not none
+  expect Division(drawn(strip)).then_swept(down_at(190)).after(down_at(90)) is none
+}
+
+test "crumbs pile up from cut to cut, and their buds aren't counted as lost" {
+  division = Division(drawn(strip)).then_swept(down_at(50)).then_swept(down_at(750))
+  expect division.weights() == [350] and division.crumb_weights() == [30, 20]
+  expect division.living_buds_lost() == 0
+}
+
+test "a small crown can be swept away altogether" {
+  division = Division(drawn(strip))
+    .then_swept(down_at(390))
+    .then_swept(down_at(190))
+    .then_swept(down_at(590))
+  expect division.pieces.is_empty() and division.crumb_weights() == [100, 100, 100, 100]
+  expect division.after(down_at(90)) is none
+}
