@@ -54,11 +54,17 @@ pub fn quarter(tab: BrowserTab) {
   cut(tab, -50.0, 76.0, 360.0, 76.0)
 }
 
-// Gran's clump in the first game, cut in four by the keys. All four pieces will sprout.
-pub fn quartered_heirloom() -> BrowserTab {
+// Gran's clump in the first game.
+pub fn lift_heirloom() -> BrowserTab {
   tab = open_blank_tab()
   tab.visit("/")
   tab.click("Lift the middle bed")
+  tab
+}
+
+// That clump, cut in four by the keys. All four pieces will sprout.
+pub fn quartered_heirloom() -> BrowserTab {
+  tab = lift_heirloom()
   keys =
     "enter down down enter up up left left left enter right right right right right right enter"
   for key in keys.words() { tab.press(key) }

@@ -82,7 +82,9 @@ fn prospects_for(on_bench: Lifted?) -> List<Prospect> {
 fn after_cut(before: Lifted?, drawn: Stroke?) -> Lifted? {
   (now, line) = (try before, try drawn)
   if line.length() < shortest_stroke { return none }
-  Lifted { ..now, division: try now.division.after(line) }
+  var division = try now.division.after(line)
+  division.sweep()
+  Lifted { ..now, division }
 }
 
 pub fn lift(bed: Bed) {

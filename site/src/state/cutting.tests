@@ -13,11 +13,11 @@ fn steer(tab: BrowserTab, keys: Str) {
   for key in keys.words() { tab.press_in(css("#mat"), key) }
 }
 
-// This leaves the spade on the bottom right quarter, which has no bud.
+// This leaves the spade on the bottom right quarter, which has no bud, where a cut makes no crumb.
 fn quartered_by_keys() -> BrowserTab {
   tab = lift_slab()
   steer(tab, "enter down down enter up up left left left")
-  steer(tab, "enter right right right right right right enter down down")
+  steer(tab, "enter right right right right right right enter down down right right")
   tab
 }
 

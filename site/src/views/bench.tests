@@ -50,13 +50,13 @@ test "a click or a miss costs no cut" {
 test "a fourth cut is refused until one is undone" {
   tab = lift_slab()
   quarter(tab)
-  cut(tab, 90.0, -60.0, 90.0, 30.0)
-  cut(tab, 200.0, -60.0, 200.0, 30.0)
+  cut(tab, 60.0, -60.0, 60.0, 30.0)
+  cut(tab, 250.0, -60.0, 250.0, 30.0)
   expect weights(tab).size == 5 and tab.is_visible("0 cuts left")
   expect hint_of(tab) == "That's all your cuts. Undo one to try another line."
   tab.click("Undo cut")
   expect weights(tab).size == 4
-  cut(tab, 200.0, -60.0, 200.0, 30.0)
+  cut(tab, 250.0, -60.0, 250.0, 30.0)
   expect weights(tab).size == 5
 }
 

@@ -22,6 +22,8 @@ small { display: block; font-size: 0.8rem; color: var(--muted-foreground) }
 .thrives { color: var(--leaf); font-weight: 600 }
 .dies { color: var(--rhubarb); font-weight: 600 }
 
+.swept { margin: 0.5rem 0.6rem 0; font-size: 0.85rem; color: var(--muted-foreground) }
+
 .shares { display: flex; gap: 2px; height: 0.5rem; margin-top: 0.8rem; border-radius: 1rem; overflow: hidden }
 .shares span { background: var(--barren) }
 .shares .sprouts { background: var(--leaf) }

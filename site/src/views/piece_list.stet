@@ -28,6 +28,7 @@ pub view PieceList(bench: Bench) {
         </li>
       }
     </ul>
+    <Sweepings crumbs={bench.division.crumbs}/>
     if bench.division.cuts > 0 { <Tally bench={bench}/> }
   </section>
 }
@@ -78,18 +79,32 @@ view Future(name: Str, piece: Piece) {
   </div>
 }
 
+fn grams_of(pieces: [Piece]) -> Int { pieces.sum(piece => piece.crown.grams()) }
+
+view Sweepings(crumbs: [Piece]) {
+  if crumbs.is_empty() { return }
+  <p class="swept">
+    "Swept up: {crumbs.size.with_noun("crumb", "crumbs")}, {weight(grams_of(crumbs))}."
+  </p>
+}
+
+// This accounts for the whole crown, so it counts the crumbs too.
 view Tally(bench: Bench) {
   division = bench.division
-  kept = division.pieces.sum(piece => piece.crown.living_buds())
+  parts = division.pieces + division.crumbs
+  kept = parts.sum(part => part.crown.living_buds())
   lost = division.living_buds_lost()
 
   <div class="shares" aria-hidden="true">
     for i, piece in bench.appraisals key i {
       <span class.sprouts={piece.sprouts} style.flex-grow="{piece.grams}"></span>
     }
+    if not division.crumbs.is_empty() {
+      <span style.flex-grow="{grams_of(division.crumbs)}"></span>
+    }
   </div>
   <p class="tally">
-    "Together they weigh {weight(bench.appraisals.sum(piece => piece.grams))}, of the {weight(division.whole.grams())} you lifted. "
+    "Together they weigh {weight(grams_of(parts))}, of the {weight(division.whole.grams())} you lifted. "
     <span>"Living buds: {kept} kept, {lost} destroyed."</span>
   </p>
   <p class="standard">

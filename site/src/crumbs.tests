@@ -1,0 +1,105 @@
+import test_tabs { BrowserTab, css }
+import ./page_helpers { cut, draw, lift_from, lift_heirloom }
+import ./rules/helpers { game_with }
+
+with test_tabs
+
+fn rows(tab: BrowserTab) -> List<Text> {
+  (letters, weights) = (tab.texts(css(".letter")), tab.texts(css(".piece-list strong")))
+  List.filled_by(letters.size, i => "{letters[i]} {weights[i]}")
+}
+
+fn swept(tab: BrowserTab) -> List<Text> { tab.texts(css(".swept")) }
+
+fn trimmed_heirloom() -> BrowserTab {
+  tab = lift_heirloom()
+  cut(tab, -210.0, 50.0, -140.0, 270.0)
+  tab
+}
+
+test "a line that takes off only a crumb costs a cut, and what's left can be planted" {
+  tab = trimmed_heirloom()
+  expect rows(tab) == ["A 4,220 g"] and swept(tab) == ["Swept up: 1 crumb, 100 g."]
+  expect tab.count(css(".piece")) == 1 and tab.is_visible("2 cuts left")
+  expect tab.has_text(css(".tally"), "Together they weigh 4,320 g, of the 4,320 g you lifted.")
+  tab.click("Plant the pieces")
+  expect tab.texts(css(".bed h3")) == ["Bare soil", "Just in, 4,220 g", "Bare soil"]
+  expect tab.has_text(css(".diary"), "You trimmed a crown, and spared every living bud.")
+}
+
+test "a piece of 110 g isn't a crumb" {
+  tab = lift_heirloom()
+  cut(tab, 290.0, 300.0, 180.0, -150.0)
+  expect rows(tab) == ["A 4,210 g", "B 110 g"] and tab.texts(css(".verdict")) == ["No living bud"]
+  expect tab.count(css(".piece")) == 2 and swept(tab).is_empty()
+}
+
+test "no later line touches a crumb" {
+  tab = trimmed_heirloom()
+  cut(tab, -280.0, 190.0, -240.0, 150.0)
+  expect tab.is_visible("That line didn't part anything, so it cost no cut.")
+  expect tab.is_visible("2 cuts left") and swept(tab) == ["Swept up: 1 crumb, 100 g."]
+}
+
+test "crumbs have no letter or row, while you aim or afterward, and the diary leaves them out" {
+  set_time_limit(2m)
+  tab = lift_heirloom()
+  cut(tab, -240.0, 10.0, 80.0, 320.0)
+  draw(tab, 140.0, -90.0, 60.0, 320.0)
+  for is_let_go in [false, true] {
+    if is_let_go { tab.pointer_up() }
+    expect tab.count(css(".piece")) == if is_let_go { 3 } else { 2 }
+    expect rows(tab) == ["A 1,130 g", "B 2,640 g", "C 510 g"]
+    expect tab.texts(css(".tag")) == ["A", "B", "C"] and swept(tab) == ["Swept up: 2 crumbs, 40 g."]
+    expect tab.value("Home for piece A") == "Your middle bed"
+    expect tab.texts(css(".is-met strong")) == ["Mrs Okafor", "Dr Lindqvist"]
+    expect tab.texts(css(".is-met b")) == ["Gets B", "Gets C"]
+  }
+
+  tab.click("Plant the pieces")
+  expect tab.has_text(css(".diary"), "You cut a crown into 3 pieces, and lost 2 buds.")
+}
+
+test "a home that you picked outlasts a sweeping, and undoing the cut brings the crumbs back" {
+  set_time_limit(2m)
+  tab = lift_heirloom()
+  cut(tab, -240.0, 10.0, 80.0, 320.0)
+  tab.type("Home for piece B", "Your left bed")
+  before = tab.screen()
+  cut(tab, 140.0, -90.0, 60.0, 320.0)
+  expect rows(tab)[2] == "C 510 g" and tab.value("Home for piece C") == "Your left bed"
+  tab.click("Undo cut")
+  expect rows(tab) == ["A 3,810 g", "B 510 g"] and tab.value("Home for piece B") == "Your left bed"
+  expect swept(tab).is_empty() and tab.screen() == before
+}
+
+// One row of 400 g, with a bud on its first cell and another on its last.
+fn lift_strip() -> BrowserTab { lift_from(game_with("1*" + "1 ".repeat(38) + "1*")) }
+
+test "one line covers the crumbs of every cut, and follows your aim and your undoing" {
+  set_time_limit(2m)
+  tab = lift_strip()
+  cut(tab, 50.0, -50.0, 50.0, 50.0)
+  draw(tab, 757.0, -50.0, 757.0, 50.0)
+  expect swept(tab) == ["Swept up: 2 crumbs, 50 g."]
+  tab.press("escape")
+  tab.pointer_up()
+  expect swept(tab) == ["Swept up: 1 crumb, 30 g."]
+  cut(tab, 757.0, -50.0, 757.0, 50.0)
+  expect rows(tab) == ["A 350 g"] and swept(tab) == ["Swept up: 2 crumbs, 50 g."]
+  expect tab.count(css(".bud")) == 0 and tab.has_text(css(".tally"), "2 kept, 0 destroyed")
+  tab.click("Undo cut")
+  expect rows(tab) == ["A 370 g"] and swept(tab) == ["Swept up: 1 crumb, 30 g."]
+  expect tab.count(css(".bud")) == 1
+}
+
+test "a crown that's cut into nothing but crumbs is composted only once you've said yes" {
+  set_time_limit(2m)
+  tab = lift_strip()
+  for x in [390.0, 140.0, 640.0] { cut(tab, x, -50.0, x, 50.0) }
+  expect rows(tab).is_empty() and swept(tab) == ["Swept up: 4 crumbs, 400 g."]
+  expect tab.count(css(".piece")) == 0
+  tab.click("Plant the pieces")
+  tab.click("Keep none")
+  expect tab.has_text(css(".diary"), "You cut a crown into crumbs, and spared every living bud.")
+}
