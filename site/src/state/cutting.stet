@@ -46,6 +46,9 @@ pub live prospects = prospects_for(@lifted)
 // The line that's being drawn.
 pub var stroke: Stroke? = none
 
+// Whether that line was begun by a finger, which has no Escape key to hand.
+pub var is_by_finger = false
+
 // Why the last try didn't make a cut.
 pub var slip: Slip? = none
 
@@ -111,11 +114,11 @@ pub fn check_crown() {
   toasts.show("The garden changed in another tab, so the crown was put back.")
 }
 
-pub fn start_stroke(at: Point) {
+pub fn start_stroke(at: Point, by_finger: Bool = false) {
   if @cuts_left == 0 {
     @slip = :no_cuts_left
   } else {
-    (@stroke, @slip) = (Stroke { from: at, to: at }, none)
+    (@stroke, @slip, @is_by_finger) = (Stroke { from: at, to: at }, none, by_finger)
   }
 }
 

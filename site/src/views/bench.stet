@@ -56,7 +56,8 @@ fn hint(bench: Bench) -> Text {
     some(:too_short) => "Hold and drag, to draw a longer line."
     some(:missed) => "That line didn't part anything, so it cost no cut."
     some(:no_cuts_left) => "That's all your cuts. Undo one to try another line."
-    none if cutting.stroke is not none => "A bud on the line will be destroyed. Escape cancels."
+    none if cutting.stroke is not none => "A bud on the line will be destroyed."
+      + if cutting.is_by_finger { "" } else { " Escape cancels." }
     none if bench.division.cuts == 0 => "Drag a line across the crown. Each piece needs a living bud joined to {unbroken("{grams_to_sprout} g of healthy root")}."
     none if cutting.cuts_left > 0 =>
       "The spade goes right through each piece that your line touches."

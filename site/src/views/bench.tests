@@ -1,5 +1,5 @@
 import test_tabs { BrowserTab, css }
-import ../page_helpers { cut, draw, lift_slab, pixel_of, quarter }
+import ../page_helpers { cut, draw, lift_heirloom, lift_slab, pixel_of, quarter }
 
 with test_tabs
 
@@ -78,6 +78,22 @@ test "a second finger is ignored, and an interrupted touch cuts nothing" {
   expect weights(tab) == ["800 g", "800 g"]
   tab.cancel_touch()
   expect weights(tab) == ["1,600 g"] and tab.is_visible("3 cuts left")
+}
+
+test "the hint speaks of Escape to the mouse and the keys, but not to a finger" {
+  set_time_limit(2m)
+  tab = lift_heirloom()
+  (top, bottom) = (pixel_of(tab, 20.0, -200.0), pixel_of(tab, 20.0, 250.0))
+  for is_mouse_next in [true, false] {
+    tab.finger_down(css("#mat"), top.0, top.1)
+    tab.finger_move(css("#mat"), bottom.0, bottom.1)
+    expect hint_of(tab) == "A bud on the line will be destroyed."
+    tab.cancel_touch()
+    if is_mouse_next { draw(tab, 20.0, -200.0, 20.0, 250.0) } else { tab.press("enter") }
+    expect hint_of(tab) == "A bud on the line will be destroyed. Escape cancels."
+    tab.press("escape")
+    if is_mouse_next { tab.pointer_up() }
+  }
 }
 
 test "a cut can be made with the keys alone" {

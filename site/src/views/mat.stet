@@ -24,7 +24,7 @@ pub view Mat(bench: Bench) {
     is_another_finger = @pointer is not none and @pointer != event.id and cutting.stroke is not none
     if event.button != 0 or is_another_finger { return }
     (@pointer, @cursor) = (event.id, none)
-    cutting.start_stroke(place_of(event))
+    cutting.start_stroke(place_of(event), by_finger: event.touch)
   }
 
   fn release(event: PointerEvent) {
