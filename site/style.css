@@ -21,6 +21,10 @@
 
 /* The list of pieces grows while you aim, and a scrollbar that came with it would move the mat. */
 html { scrollbar-gutter: stable }
+/* A row that gets the focus has to scroll clear of "Plant the pieces", which stays at the bottom. */
+@media (width > 56rem) {
+  html:has(.finish) { scroll-padding-bottom: 7rem }
+}
 html, body, .app { color: var(--ink); background: var(--paper) }
 h1, h2, h3 { font-family: var(--font-heading); letter-spacing: 0 }
 h2 { margin: 0 0 0.5rem; font-size: 1.3rem }

@@ -1,5 +1,8 @@
 .bench { display: grid; grid-template-columns: minmax(0, 1fr) 26rem; gap: 1.5rem; align-items: start }
-aside { display: grid; gap: 1.1rem }
+aside { display: grid; gap: 1.1rem; align-self: stretch; align-content: start }
+
+/* The button stays in the window, and a long list scrolls behind it. */
+.finish { position: sticky; inset-block: 0; display: grid; margin: -0.6rem -0.3rem; padding: 0.6rem 0.3rem; background: var(--paper) }
 
 .table {
   position: sticky;
@@ -38,6 +41,7 @@ aside { display: grid; gap: 1.1rem }
 @media (max-width: 56rem) {
   .bench { grid-template-columns: minmax(0, 1fr) }
   .table { position: static; height: min(100vw + 9rem, max(24rem, 80dvh)) }
+  .finish { position: static }
   .hint { font-size: 0.88rem }
 }
 @media (max-width: 30rem) {

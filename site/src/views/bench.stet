@@ -44,9 +44,15 @@ pub view BenchScreen(bench: Bench) {
     <aside>
       <WishList bench={cutting.preview else bench}/>
       <PieceList bench={cutting.preview else bench}/>
-      <button class="primary" disabled={bench.division.cuts == 0} on.click={cutting.plant_pieces()}>
-        <Icon name={icons.sprout}/>"Plant the pieces"
-      </button>
+      <div class="finish">
+        <button
+          class="primary"
+          disabled={bench.division.cuts == 0}
+          on.click={cutting.plant_pieces()}
+        >
+          <Icon name={icons.sprout}/>"Plant the pieces"
+        </button>
+      </div>
     </aside>
   </main>
 }

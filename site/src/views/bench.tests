@@ -1,4 +1,4 @@
-import test_tabs { BrowserTab, css }
+import test_tabs { BrowserTab, css, wait }
 import ../page_helpers { cut, draw, lift_heirloom, lift_slab, pixel_of, quarter }
 
 with test_tabs
@@ -109,4 +109,69 @@ test "a crown that's put back is whole when it's lifted again" {
   expect tab.is_focused("Lift the middle bed")
   tab.click("Lift the middle bed")
   expect weights(tab) == ["1,600 g"] and tab.is_disabled("Undo cut")
+}
+
+fn heirloom_in_six(width: Int, height: Int) -> BrowserTab {
+  tab = lift_heirloom()
+  tab.resize(width, height)
+  tab.set_reduced_motion(true)
+  cut(tab, 20.0, -200.0, 20.0, 250.0)
+  cut(tab, -220.0, 30.0, 260.0, 40.0)
+  cut(tab, -150.0, 200.0, 200.0, -100.0)
+  expect weights(tab).size == 6 and tab.count(css(".swept")) == 0
+  tab
+}
+
+fn is_button_in_view(tab: BrowserTab, height: Int) -> Bool {
+  button = tab.bounding_box("Plant the pieces")
+  button.y >= 0.0 and button.y + button.height <= F64(height)
+}
+
+// Whether all of it is in the window, and above the strip that holds the button.
+fn can_be_read(tab: BrowserTab, target: Str) -> Bool {
+  box = tab.bounding_box(css(target))
+  box.y >= 0.0 and box.y + box.height <= tab.bounding_box(css(".finish")).y
+}
+
+fn unread_rows(tab: BrowserTab, ranks: [Int]) -> List<Int> {
+  ranks.filter(rank => not can_be_read(tab, ".piece-list li:nth-child({rank})"))
+}
+
+test "beside the mat, the button stays in view while the wheel reaches each of six rows" {
+  set_time_limit(3m)
+  (width, height) = each((1280, 800), (920, 600))
+  tab = heirloom_in_six(width, height)
+  var unread: List<Int> = [1, 2, 3, 4, 5, 6]
+  for _ in 0..4 {
+    expect is_button_in_view(tab, height)
+    unread = unread_rows(tab, unread)
+    tab.scroll_by(css(".finish"), 0.0, 200.0)
+    wait(1s)
+  }
+
+  expect unread.is_empty() and can_be_read(tab, ".standard")
+}
+
+test "the Tab key reaches each of six rows, and the button never hides the one with the focus" {
+  set_time_limit(3m)
+  (width, height) = each((1280, 800), (920, 600))
+  tab = heirloom_in_six(width, height)
+  var unread: List<Int> = [1, 2, 3, 4, 5, 6]
+  for _ in 0..=tab.count(css(".piece-list :is(select, button)")) {
+    tab.press("tab")
+    expect is_button_in_view(tab, height)
+    expect tab.is_focused("Plant the pieces") or can_be_read(tab, ".piece-list li:focus-within")
+    unread = unread_rows(tab, unread)
+  }
+
+  expect unread.is_empty() and tab.is_focused("Plant the pieces")
+}
+
+test "the button stays in view in a window that's shorter than the mat" {
+  tab = lift_heirloom()
+  tab.resize(1000, 300)
+  expect is_button_in_view(tab, 300)
+  tab.scroll_by(css(".finish"), 0.0, 1000.0)
+  wait(1s)
+  expect is_button_in_view(tab, 300)
 }
