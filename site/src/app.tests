@@ -10,6 +10,7 @@ with test_tabs
 test "the first visit has a crown to lift, and notes on what to do" {
   tab = open_tab("/")
   tab.click("How to play")
+  expect tab.has_text(css("dialog"), "Anything of 100 g or less that your cut leaves is a crumb")
   expect tab.has_text(css("dialog"), "joined to 300 g of healthy root")
   expect tab.has_text(css("dialog"), "4 living buds that aren't starved, and at most 100 g of rot.")
   expect tab.has_text(css("dialog"), "A gift that thrives wins a rosette")

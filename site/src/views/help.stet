@@ -1,6 +1,7 @@
 // The rules, in a gardener's words.
 import widgets/dialog
 import ../rules/crown { oldest_root }
+import ../rules/division { heaviest_crumb }
 import ../rules/game { stalks_per_pie }
 import ../rules/growth { crowded_grams }
 import ../rules/sprouting { grams_to_sprout }
@@ -16,6 +17,12 @@ pub view Help(on.close) {
       <dd>
         "Lift a crown and drag lines across it. The spade goes right through each piece that a line touches, and destroys any bud in its way. "
         "By keyboard, the arrows aim, Shift aims finely, and Enter starts and ends a line."
+      </dd>
+      <dt>"Crumbs"</dt>
+      <dd>
+        "Anything of "<span class="unbroken">"{weight(heaviest_crumb)} or less"</span>
+        " that your cut leaves is a crumb, which gets no letter and is swept onto the compost. "
+        "A line that takes off only a crumb still costs a cut, and what's left can be planted."
       </dd>
       <dt>"Sprouting"</dt>
       <dd>
