@@ -2,7 +2,7 @@
 import ./blade { Stroke }
 import ./crown { Crown }
 import ./lattice { Point, Spot, patch_around }
-import ./sprouting { is_viable }
+import ./sprouting { can_sprout }
 
 // A piece that weighs this much or less is a crumb.
 pub const heaviest_crumb = 100
@@ -58,7 +58,7 @@ pub type Division {
     holding_bud(@pieces + @crumbs, spot) + Int(@destroyed.has(spot)) == Int(@whole.buds.has(spot))
   }
   // Nothing that could have been planted is ever swept away.
-  claim every crumb in @crumbs { not is_viable(crumb.crown) }
+  claim every crumb in @crumbs { not can_sprout(crumb.crown) }
 
 pub proof fn pieces_are_apart(division: Division) {
   claim every i, a in division.pieces {
@@ -209,6 +209,13 @@ fn lumps(crown: Crown, offset: Point, faces: [Stroke]) -> List<Piece> {
 
 fn Piece.is_crumb(self) -> Bool { @crown.grams() <= heaviest_crumb }
 
+// It makes no difference to the totals which list a piece is in.
+proof fn reordering_loses_nothing(after: [Piece], before: [Piece], whole: Crown) {
+  require is_permutation(after, before) and add_up_to(before, whole)
+  claim add_up_to(after, whole)
+  claim every spot: Spot { holding_bud(after, spot) == holding_bud(before, spot) }
+}
+
 // Takes the crumbs out from among the pieces. Only you do this, since a neighbor has no mat.
 pub fn Division.sweep(edit self) {
   // Just what weighs 100 g or less is swept. The other pieces are unchanged, and keep their order.
@@ -217,8 +224,11 @@ pub fn Division.sweep(edit self) {
   claim identical(@whole, old @whole) and identical(@destroyed, old @destroyed)
   claim @cuts == old @cuts
 
+  spec before = @pieces + @crumbs
+  proof permutation_partition(@pieces, it => not it.is_crumb(), it => it.is_crumb())
   @crumbs += @pieces.filter(piece => piece.is_crumb())
   @pieces.retain(piece => not piece.is_crumb())
+  proof reordering_loses_nothing(@pieces + @crumbs, before, @whole)
 }
 
 // Pushes each piece out from the middle, so that there's room to see it and to cut it again.

@@ -314,7 +314,7 @@ fn nearest_bare_garden(game: Game, from: Neighbor) -> Neighbor? {
 
 // A neighbor makes two crossing cuts, with the same spade as yours and less care.
 fn quartered(crown: Crown, slant: Int) -> Division {
-  claim identical(result.whole.value, crown)
+  claim identical(result.whole.value, crown) and result.crumbs.is_empty()
 
   middle = crown.middle()
   var division = Division(crown)
