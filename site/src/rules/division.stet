@@ -225,7 +225,6 @@ pub fn Division.sweep(edit self) {
   claim @cuts == old @cuts
 
   spec before = @pieces + @crumbs
-  proof permutation_partition(@pieces, it => not it.is_crumb(), it => it.is_crumb())
   @crumbs += @pieces.filter(piece => piece.is_crumb())
   @pieces.retain(piece => not piece.is_crumb())
   proof reordering_loses_nothing(@pieces + @crumbs, before, @whole)
