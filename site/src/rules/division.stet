@@ -108,6 +108,9 @@ pub fn Division.after(self, stroke: Stroke) -> Division? {
     }
   }
 
+  // The crumbs are left out from here on, which can only lower a bud's count.
+  prove every spot: Spot { holding_bud(@pieces, spot) + Int(@destroyed.has(spot)) <= 1 }
+
   var pieces = List<Piece>(), destroyed = copy @destroyed
   for at, piece in @pieces {
     invariant every spot: Spot {
