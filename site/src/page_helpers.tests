@@ -62,6 +62,14 @@ pub fn lift_heirloom() -> BrowserTab {
   tab
 }
 
+// The same clump, cut down and then across. Its pieces are 990 g, 1,190 g, 890 g and 1,250 g.
+pub fn heirloom_in_four() -> BrowserTab {
+  tab = lift_heirloom()
+  cut(tab, 20.0, -200.0, 20.0, 250.0)
+  cut(tab, -220.0, 30.0, 260.0, 40.0)
+  tab
+}
+
 // That clump, cut in four by the keys. All four pieces will sprout.
 pub fn quartered_heirloom() -> BrowserTab {
   tab = lift_heirloom()
