@@ -1,5 +1,14 @@
+import random { Rng }
 import test_tabs { BrowserTab, css }
-import ./page_helpers { draw, heirloom_in_four }
+import ./page_helpers { draw, heirloom_in_four, lift_heirloom }
+import ./rules/blade { Stroke }
+import ./rules/crown { Crown }
+import ./rules/division { Division }
+import ./rules/game { Game }
+import ./rules/lattice { Point }
+import ./rules/replanting { Home, homes_for, redirect, suggest_homes }
+import ./rules/wishes { Appraisal }
+import ./views/words { home_name, piece_letter, weight }
 
 with test_tabs
 
@@ -62,4 +71,84 @@ test "a piece gets its pick back with its home, if your very next pick moves the
     "E 650 g: Mrs Okafor",
     "F 600 g: Your middle bed",
   ]
+}
+
+// The model below keeps just the picks that stand, and drops each one as soon as it's over.
+data Homes { plan: List<Home>, standing: List<(Crown, Home)> = [] }
+
+data Model {
+  division: Division,
+  pieces: List<Appraisal>,
+  options: List<List<Home>>,
+  homes: Homes,
+  // The piece that was last picked for, and how things were before that.
+  latest: (Crown, Homes)? = none,
+}
+
+fn Model.of(division: Division) -> Model {
+  (game, pieces) = (Game(9), division.pieces.map(piece => Appraisal.of(piece.crown)))
+  options = pieces.map(piece => homes_for(game, 1, piece))
+  Model { division, pieces, options, homes: Homes { plan: suggest_homes(game, 1, pieces) } }
+}
+
+fn Model.pick(edit self, piece: Crown, home: Home) {
+  if @latest is some((same, before)) and same == piece { @homes = before }
+  @latest = (piece, @homes)
+  @homes.standing.retain(it => it.0 != piece and (it.1 != home or home is :compost))
+  @homes.standing.push((piece, home))
+  place = @division.pieces.find_where(it => it.crown == piece) else return
+  redirect(edit @homes.plan, place, home, @options)
+}
+
+// It's as if the cuts had come first, and then only the picks that still stand.
+fn Model.after(self, line: Stroke) -> Model? {
+  var division = try @division.after(line)
+  division.sweep()
+  division.spread_out()
+  var next = Model.of(division)
+  for (piece, home) in @homes.standing { next.pick(piece, home) }
+  next
+}
+
+fn Model.sprouting(self) -> List<Int> {
+  List.filled_by(@pieces.size, i => i).filter(i => @pieces[i].sprouts)
+}
+
+fn Model.rows(self) -> List<Text> {
+  @sprouting().map(i => "{piece_letter(i)} {weight(@pieces[i].grams)}: {home_name(@homes.plan[i])}")
+}
+
+fn pick_at_random(tab: BrowserTab, edit model: Model, edit rng: Rng) {
+  place = rng.choice(model.sprouting()) else return
+  others = model.options[place].filter(home => home != model.homes.plan[place])
+  home = rng.choice(others) else panic("there's always another home")
+  pick(tab, piece_letter(place), home_name(home))
+  model.pick(copy model.division.pieces[place].crown, home)
+}
+
+// Draws a short line in the middle of one piece, and then lets it go or thinks better of it.
+fn aim_at_random(tab: BrowserTab, edit model: Model, edit rng: Rng) {
+  piece = rng.choice(model.division.pieces) else panic("the clump is too large to sweep away")
+  from = piece.crown.middle().plus(piece.offset)
+  to = from.plus(Point { x: 30, y: rng.between(-40, 40) })
+  next = model.after(Stroke { from, to }) else return
+  draw(tab, F64(from.x), F64(from.y), F64(to.x), F64(to.y))
+  expect rows(tab) == next.rows()
+  if rng.chance(0.7) { tab.press("escape") } else { model = next }
+  tab.pointer_up()
+}
+
+test "over any run of picks and cuts, the rows go by just the picks that still stand" {
+  set_time_limit(3m)
+  var rng = random.new(each(1, 2, 3, 4)), model = Model.of(Division(Game(9).beds[1].crown))
+  tab = lift_heirloom()
+  for _ in 0..40 {
+    if model.division.cuts == 0 or (model.division.cuts < 3 and rng.chance(0.3)) {
+      aim_at_random(tab, edit model, edit rng)
+    } else {
+      pick_at_random(tab, edit model, edit rng)
+    }
+
+    if model.division.cuts > 0 { expect rows(tab) == model.rows() }
+  }
 }
