@@ -17,6 +17,44 @@ pub fn choose(edit choices: List<Choice>, choice: Choice) {
   choices.push(choice)
 }
 
+// The compost has room for any number.
+fn Choice.overrules(self, earlier: Choice) -> Bool {
+  @piece == earlier.piece or (@home == earlier.home and @home is not :compost)
+}
+
+// The choices that a cut carries forward. One that's over stays over, whatever has become of the
+// choice that overruled it.
+pub fn still_standing(choices: [Choice]) -> List<Choice> {
+  claim are_those_standing(result, choices)
+
+  var standing = List<Choice>()
+  for at, choice in choices {
+    invariant are_those_standing(standing, choices[..at])
+
+    standing.retain(earlier => not choice.overrules(earlier))
+    standing.push(choice)
+  }
+
+  standing
+}
+
+// No later choice is about the same piece, or gives its home to another.
+spec fn stands(choices: [Choice], at: Int) -> Bool {
+  every later in at + 1..choices.size {
+    choices[later].piece != choices[at].piece
+      and (choices[later].home != choices[at].home or choices[at].home is :compost)
+  }
+}
+
+spec fn are_those_standing(kept: [Choice], choices: [Choice]) -> Bool {
+  (every at, choice in choices {
+    not stands(choices, at) or any it in kept { identical(it, choice) }
+  })
+    and every it in kept {
+      any at, choice in choices { stands(choices, at) and identical(it, choice) }
+    }
+}
+
 // Which piece this is about. It's none if that piece has been cut up, or can't have that home now.
 fn Choice.place_in(self, pieces: [Crown], options: [List<Home>]) -> Size? {
   place = try pieces.find(@piece)

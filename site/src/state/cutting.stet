@@ -4,7 +4,7 @@ import extra/undo
 import widgets/dialog
 import widgets/toasts
 import ../rules/blade { Stroke }
-import ../rules/choices { Choice, choose, follow }
+import ../rules/choices { Choice, choose, follow, still_standing }
 import ../rules/division { Division }
 import ../rules/forecast { Outlook, outlook_for }
 import ../rules/game { Bed }
@@ -37,7 +37,7 @@ var lifted: Lifted? = none
 var history = undo.History<Lifted>.new()
 var choices = List<Choice>()
 
-pub live bench = @lifted.map(it => bench_with(it))
+pub live bench = @lifted.map(it => bench_with(it, @choices))
 
 // There's one of these for each piece that will sprout. They take too long to work out while
 // aiming, so they go by the cuts that have been made.
@@ -53,7 +53,7 @@ pub var is_by_finger = false
 pub var slip: Slip? = none
 
 // What the bench would hold if the line were let go now.
-pub live preview = after_cut(@lifted, @stroke).map(it => bench_with(it))
+pub live preview = after_cut(@lifted, @stroke).map(it => bench_with(it, still_standing(@choices)))
 
 pub live cuts_left = play.game.cuts_allowed() - (@lifted?.division.cuts else 0)
 pub live can_undo = @history.can_undo()
@@ -64,12 +64,12 @@ task guard_cuts {
   await router.ask_before_leaving("Your cuts haven't been planted. Leave them?")
 }
 
-fn bench_with(now: Lifted) -> Bench {
+fn bench_with(now: Lifted, choices: [Choice]) -> Bench {
   pieces = now.division.pieces.map(piece => piece.crown)
   appraisals = pieces.map(piece => Appraisal.of(piece))
   options = appraisals.map(piece => homes_for(play.game, now.bed, piece))
   var plan = suggest_homes(play.game, now.bed, appraisals)
-  follow(edit plan, @choices, pieces, options)
+  follow(edit plan, choices, pieces, options)
   Bench { bed: now.bed, division: now.division, appraisals, options, plan }
 }
 
@@ -139,6 +139,7 @@ pub fn finish_stroke() {
   next.division.spread_out()
   @history.record(before)
   @lifted = next
+  @choices = still_standing(@choices)
 }
 
 pub fn undo_cut() {
