@@ -1,6 +1,6 @@
 import random { Rng }
 import test_tabs { BrowserTab, css }
-import ./page_helpers { draw, heirloom_in_four, lift_heirloom }
+import ./page_helpers { cut, draw, heirloom_in_four, lift_heirloom }
 import ./rules/blade { Stroke }
 import ./rules/crown { Crown }
 import ./rules/division { Division }
@@ -71,6 +71,20 @@ test "a piece gets its pick back with its home, if your very next pick moves the
     "E 650 g: Mrs Okafor",
     "F 600 g: Your middle bed",
   ]
+}
+
+test "undoing a cut brings back the homes from before it, and undoes the picks made since" {
+  set_time_limit(2m)
+  tab = lift_heirloom()
+  cut(tab, -240.0, 10.0, 80.0, 320.0)
+  pick(tab, "A", "Your left bed")
+  cut(tab, 140.0, -90.0, 60.0, 320.0)
+  expect rows(tab)[2] == "C 510 g: Dr Lindqvist"
+  pick(tab, "C", "Your left bed")
+  tab.click("Undo cut")
+  expect rows(tab) == ["A 3,810 g: Your left bed", "B 510 g: Mrs Okafor"]
+  cut(tab, 140.0, -90.0, 60.0, 320.0)
+  expect rows(tab)[2] == "C 510 g: Dr Lindqvist"
 }
 
 // The model below keeps just the picks that stand, and drops each one as soon as it's over.
