@@ -140,25 +140,33 @@ fn pick_at_random(tab: BrowserTab, edit model: Model, edit rng: Rng) {
   model.pick(copy model.division.pieces[place].crown, home)
 }
 
-// Draws a short line in the middle of one piece, and then lets it go or thinks better of it.
-fn aim_at_random(tab: BrowserTab, edit model: Model, edit rng: Rng) {
+// Draws a short line in the middle of one piece. If it's let go, this returns what that makes.
+fn aim_at_random(tab: BrowserTab, model: Model, edit rng: Rng) -> Model? {
   piece = rng.choice(model.division.pieces) else panic("the clump is too large to sweep away")
   from = piece.crown.middle().plus(piece.offset)
   to = from.plus(Point { x: 30, y: rng.between(-40, 40) })
-  next = model.after(Stroke { from, to }) else return
+  next = try model.after(Stroke { from, to })
   draw(tab, F64(from.x), F64(from.y), F64(to.x), F64(to.y))
   expect rows(tab) == next.rows()
-  if rng.chance(0.7) { tab.press("escape") } else { model = next }
+  is_dropped = rng.chance(0.4)
+  if is_dropped { tab.press("escape") }
   tab.pointer_up()
+  if is_dropped { none } else { next }
 }
 
-test "over any run of picks and cuts, the rows go by just the picks that still stand" {
+test "over any run of picks, cuts and undoing, the rows go by just the picks that still stand" {
   set_time_limit(3m)
-  var rng = random.new(each(1, 2, 3, 4)), model = Model.of(Division(Game(9).beds[1].crown))
+  var rng = random.new(each(1, 2, 3, 4)), before_cuts = List<Model>()
+  var model = Model.of(Division(Game(9).beds[1].crown))
   tab = lift_heirloom()
-  for _ in 0..40 {
-    if model.division.cuts == 0 or (model.division.cuts < 3 and rng.chance(0.3)) {
-      aim_at_random(tab, edit model, edit rng)
+  for _ in 0..50 {
+    if before_cuts.is_empty() or (before_cuts.size < 3 and rng.chance(0.3)) {
+      if aim_at_random(tab, model, edit rng) is some(next) {
+        before_cuts.push(replace(edit model, next))
+      }
+    } else if rng.chance(0.2) {
+      tab.click("Undo cut")
+      model = before_cuts.pop() else panic("there's a cut to undo")
     } else {
       pick_at_random(tab, edit model, edit rng)
     }
