@@ -17,7 +17,8 @@ import ./play
 // Anything shorter than this was a click, and its direction would be an accident.
 const shortest_stroke = 25.0
 
-data Lifted { bed: Bed, division: Division }
+// "Undo cut" puts all of this back.
+data Lifted { bed: Bed, division: Division, choices: List<Choice> = [] }
 
 // Each list has an entry for each piece.
 pub data Bench {
@@ -35,13 +36,15 @@ pub type Slip = too_short | missed | no_cuts_left
 
 var lifted: Lifted? = none
 var history = undo.History<Lifted>.new()
-var choices = List<Choice>()
 
-pub live bench = @lifted.map(it => bench_with(it, @choices))
+pub live bench = @lifted.map(it => bench_with(it))
 
 // There's one of these for each piece that will sprout. They take too long to work out while
 // aiming, so they go by the cuts that have been made.
-pub live prospects = prospects_for(@lifted)
+pub live prospects = prospects_for(@cuts_made)
+
+// This leaves out the choices, so that making one doesn't work out the prospects again.
+live cuts_made = @lifted.map(it => (it.bed, it.division))
 
 // The line that's being drawn.
 pub var stroke: Stroke? = none
@@ -53,7 +56,7 @@ pub var is_by_finger = false
 pub var slip: Slip? = none
 
 // What the bench would hold if the line were let go now.
-pub live preview = after_cut(@lifted, @stroke).map(it => bench_with(it, still_standing(@choices)))
+pub live preview = after_cut(@lifted, @stroke).map(it => bench_with(it))
 
 pub live cuts_left = play.game.cuts_allowed() - (@lifted?.division.cuts else 0)
 pub live can_undo = @history.can_undo()
@@ -64,19 +67,19 @@ task guard_cuts {
   await router.ask_before_leaving("Your cuts haven't been planted. Leave them?")
 }
 
-fn bench_with(now: Lifted, choices: [Choice]) -> Bench {
+fn bench_with(now: Lifted) -> Bench {
   pieces = now.division.pieces.map(piece => piece.crown)
   appraisals = pieces.map(piece => Appraisal.of(piece))
   options = appraisals.map(piece => homes_for(play.game, now.bed, piece))
   var plan = suggest_homes(play.game, now.bed, appraisals)
-  follow(edit plan, choices, pieces, options)
+  follow(edit plan, now.choices, pieces, options)
   Bench { bed: now.bed, division: now.division, appraisals, options, plan }
 }
 
-fn prospects_for(on_bench: Lifted?) -> List<Prospect> {
-  now = on_bench else return []
-  parent = play.game.beds.get(now.bed) else return []
-  now.division.pieces.filter_map(piece => {
+fn prospects_for(on_bench: (Bed, Division)?) -> List<Prospect> {
+  (bed, division) = on_bench else return []
+  parent = play.game.beds.get(bed) else return []
+  division.pieces.filter_map(piece => {
     plant = try Plant.from_piece(piece.crown, parent.generation + 1)
     some(Prospect { plant, outlook: outlook_for(plant, play.game) })
   })
@@ -87,7 +90,7 @@ fn after_cut(before: Lifted?, drawn: Stroke?) -> Lifted? {
   if line.length() < shortest_stroke { return none }
   var division = try now.division.after(line)
   division.sweep()
-  Lifted { ..now, division }
+  Lifted { bed: now.bed, division, choices: still_standing(now.choices) }
 }
 
 pub fn lift(bed: Bed) {
@@ -98,7 +101,6 @@ pub fn lift(bed: Bed) {
 
 pub fn put_back() {
   (@lifted, @stroke, @slip) = (none, none, none)
-  @choices.clear()
   @history.clear()
 }
 
@@ -139,7 +141,6 @@ pub fn finish_stroke() {
   next.division.spread_out()
   @history.record(before)
   @lifted = next
-  @choices = still_standing(@choices)
 }
 
 pub fn undo_cut() {
@@ -148,8 +149,9 @@ pub fn undo_cut() {
 }
 
 pub fn send_piece(piece: Size, home: Home) {
-  now = @lifted else return
-  choose(edit @choices, Choice { piece: now.division.pieces[piece].crown, home })
+  if edit @lifted is some(now) {
+    choose(edit now.choices, Choice { piece: now.division.pieces[piece].crown, home })
+  }
 }
 
 pub action plant_pieces() {

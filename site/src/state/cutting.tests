@@ -26,9 +26,9 @@ fn home_field(tab: BrowserTab, rank: Int) -> Text {
   "Home for piece {tab.texts(css(".piece-list .sprouts .letter"))[rank]}"
 }
 
-test "a piece goes where you last sent it, until you give that home to another" {
+test "a piece goes where you last sent it, until you give that home to another or undo that far" {
   set_time_limit(2m)
-  var rng = random.new(each(1, 2, 3)), chosen = Map<Int, Text>()
+  var rng = random.new(each(1, 2, 3)), chosen = Map<Int, Text>(), before_cut = Map<Int, Text>()
   tab = quartered_by_keys()
   for _ in 0..30 {
     if rng.chance(0.7) {
@@ -42,8 +42,10 @@ test "a piece goes where you last sent it, until you give that home to another" 
     } else if tab.count(css(".piece")) == 4 {
       steer(tab, "enter down down enter up up")
       expect tab.count(css(".piece")) == 5
+      before_cut = chosen
     } else {
       tab.click("Undo cut")
+      chosen = before_cut
     }
 
     for rank, home in chosen { expect tab.value(home_field(tab, rank)) == home }
