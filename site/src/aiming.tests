@@ -1,0 +1,108 @@
+import test_tabs { BrowserTab, css, open_blank_tab, wait }
+import ./page_helpers { cut, pixel_of }
+
+with test_tabs
+
+type Hand = mouse | finger
+
+// A place in the window, which stays put whatever the mat does.
+data Pixel { x: F64, y: F64 }
+
+fn lift_in_window(width: Int, height: Int, hand: Hand) -> BrowserTab {
+  tab = open_blank_tab()
+  if hand is :finger { tab.add_touch_screen() }
+  tab.resize(width, height)
+  tab.set_reduced_motion(true)
+  tab.visit("/")
+  tab.click("Lift the middle bed")
+  tab
+}
+
+fn scroll_down(tab: BrowserTab, pixels: F64) {
+  tab.scroll_by(css(".legend"), 0.0, pixels)
+  wait(1s)
+}
+
+fn where_is(tab: BrowserTab, x: F64, y: F64) -> Pixel {
+  (mat, at) = (tab.bounding_box(css("#mat")), pixel_of(tab, x, y))
+  Pixel { x: mat.x + at.0, y: mat.y + at.1 }
+}
+
+// Steps go by the whole page, since one that named the mat would scroll it into view.
+fn Pixel.on_page(self, tab: BrowserTab) -> (F64, F64) {
+  page = tab.bounding_box(css("html"))
+  (@x - page.x, @y - page.y)
+}
+
+fn Hand.press(self, tab: BrowserTab, at: Pixel) {
+  (x, y) = at.on_page(tab)
+  if self is :finger { return tab.finger_down(css("html"), x, y) }
+  tab.point_at(css("html"), x, y)
+  tab.pointer_down()
+}
+
+fn Hand.move(self, tab: BrowserTab, to: Pixel) {
+  (x, y) = to.on_page(tab)
+  if self is :finger { tab.finger_move(css("html"), x, y) } else { tab.point_at(css("html"), x, y) }
+}
+
+fn Hand.let_go(self, tab: BrowserTab) {
+  if self is :finger { tab.finger_up() } else { tab.pointer_up() }
+}
+
+// Presses, and moves in even steps. The mat mustn't move at any of them.
+fn Hand.aim(self, tab: BrowserTab, from: Pixel, to: Pixel, steps: Int = 1) {
+  mat = tab.bounding_box(css("#mat"))
+  @press(tab, from)
+  for step in 1..=steps {
+    part = F64(step) / F64(steps)
+    @move(tab, Pixel { x: from.x + (to.x - from.x) * part, y: from.y + (to.y - from.y) * part })
+    expect tab.bounding_box(css("#mat")) == mat
+  }
+}
+
+fn weights(tab: BrowserTab) -> List<Text> { tab.texts(css(".piece-list strong")) }
+
+test "in a short window that's scrolled to the bottom, a longer list doesn't move the mat" {
+  set_time_limit(2m)
+  (width, height) = each((1093, 500), (1280, 545))
+  tab = lift_in_window(width, height, :mouse)
+  cut(tab, 20.0, -200.0, 20.0, 250.0)
+  scroll_down(tab, 2000.0)
+  mat = tab.bounding_box(css("#mat"))
+  Hand.mouse.aim(tab, where_is(tab, -220.0, 30.0), where_is(tab, 260.0, 40.0))
+  expect weights(tab) == ["990 g", "1,190 g", "890 g", "1,250 g"]
+  tab.pointer_up()
+  expect weights(tab) == ["990 g", "1,190 g", "890 g", "1,250 g"] and tab.is_visible("1 cut left")
+  expect tab.bounding_box(css("#mat")) == mat
+}
+
+// The list is below the mat, and the page is scrolled to its end.
+fn twice_cut_in_tall_window(width: Int, height: Int, hand: Hand) -> BrowserTab {
+  tab = lift_in_window(width, height, hand)
+  cut(tab, -70.0, 210.0, 110.0, 130.0)
+  cut(tab, -180.0, 280.0, 220.0, 150.0)
+  scroll_down(tab, 2000.0)
+  tab
+}
+
+test "in a tall window that's scrolled to the bottom, a shorter list doesn't move the mat" {
+  set_time_limit(2m)
+  (width, height, hand) = each((820, 1100, Hand.finger), (860, 950, Hand.mouse))
+  tab = twice_cut_in_tall_window(width, height, hand)
+  hand.aim(tab, where_is(tab, 10.0, 230.0), where_is(tab, 130.0, 150.0))
+  for is_let_go in [false, true] {
+    if is_let_go { hand.let_go(tab) }
+    expect weights(tab) == ["3,410 g", "150 g", "650 g"]
+    expect tab.has_text(css(".piece-list li:first-child"), "7 buds")
+  }
+
+  expect tab.is_visible("0 cuts left")
+}
+
+test "the mat doesn't shake under a slow drag" {
+  set_time_limit(2m)
+  (width, height, hand) = each((820, 1100, Hand.finger), (860, 950, Hand.mouse))
+  tab = twice_cut_in_tall_window(width, height, hand)
+  hand.aim(tab, where_is(tab, 10.0, 230.0), where_is(tab, 250.0, 70.0), steps: 16)
+}
