@@ -1,3 +1,4 @@
+import random
 import test_tabs { BrowserTab, css, open_blank_tab, wait }
 import ./page_helpers { cut, pixel_of }
 
@@ -19,7 +20,7 @@ fn lift_in_window(width: Int, height: Int, hand: Hand) -> BrowserTab {
 }
 
 fn scroll_down(tab: BrowserTab, pixels: F64) {
-  tab.scroll_by(css(".legend"), 0.0, pixels)
+  tab.scroll_by(css("html"), 0.0, pixels)
   wait(1s)
 }
 
@@ -77,19 +78,19 @@ test "in a short window that's scrolled to the bottom, a longer list doesn't mov
   expect tab.bounding_box(css("#mat")) == mat
 }
 
-// The list is below the mat, and the page is scrolled to its end.
-fn twice_cut_in_tall_window(width: Int, height: Int, hand: Hand) -> BrowserTab {
+// A line from (10, 230) then makes the list shorter at first, and longer as it goes on.
+fn twice_cut(width: Int, height: Int, hand: Hand, scrolled: F64 = 2000.0) -> BrowserTab {
   tab = lift_in_window(width, height, hand)
   cut(tab, -70.0, 210.0, 110.0, 130.0)
   cut(tab, -180.0, 280.0, 220.0, 150.0)
-  scroll_down(tab, 2000.0)
+  scroll_down(tab, scrolled)
   tab
 }
 
 test "in a tall window that's scrolled to the bottom, a shorter list doesn't move the mat" {
   set_time_limit(2m)
   (width, height, hand) = each((820, 1100, Hand.finger), (860, 950, Hand.mouse))
-  tab = twice_cut_in_tall_window(width, height, hand)
+  tab = twice_cut(width, height, hand)
   hand.aim(tab, where_is(tab, 10.0, 230.0), where_is(tab, 130.0, 150.0))
   for is_let_go in [false, true] {
     if is_let_go { hand.let_go(tab) }
@@ -103,6 +104,74 @@ test "in a tall window that's scrolled to the bottom, a shorter list doesn't mov
 test "the mat doesn't shake under a slow drag" {
   set_time_limit(2m)
   (width, height, hand) = each((820, 1100, Hand.finger), (860, 950, Hand.mouse))
-  tab = twice_cut_in_tall_window(width, height, hand)
+  tab = twice_cut(width, height, hand)
   hand.aim(tab, where_is(tab, 10.0, 230.0), where_is(tab, 250.0, 70.0), steps: 16)
+}
+
+// All that the list says of the cut, but not the forecasts, which wait until it's made.
+fn cut_shown(tab: BrowserTab) -> List<Text> {
+  tab.texts(css(".piece-list :is(strong, small), .wishes b, .swept, .tally"))
+}
+
+// Scrolls no further than it must, to bring this place into the window with room to aim above it.
+fn reach_for(tab: BrowserTab, x: F64, y: F64, height: Int) -> Pixel {
+  down = where_is(tab, x, y).y
+  scroll_down(tab, down - down.clamp(240.0, F64(height) - 20.0))
+  where_is(tab, x, y)
+}
+
+test "in any window, however it's scrolled, the mat is still and the cut is the one that's shown" {
+  set_time_limit(3m)
+  run = each(0..12)
+  var rng = random.new(run)
+  (hand, is_beside) = (Hand.all[run / 2 % 2], run % 2 == 0)
+  (width, height) = if is_beside {
+    (rng.between(900, 1600), rng.between(300, 800))
+  } else {
+    (rng.between(340, 890), rng.between(800, 1300))
+  }
+
+  scrolled = if run < 8 { 2000 } else { rng.between(0, 200) }
+  tab = twice_cut(width, height, hand, scrolled: F64(scrolled))
+  hand.press(tab, reach_for(tab, 10.0, 230.0, height))
+  (mat, unaimed) = (tab.bounding_box(css("#mat")), cut_shown(tab))
+  anywhere =
+    List.filled_by(3, _ => Pixel { x: F64(rng.below(width - 20)), y: F64(rng.below(height)) })
+  for to in [where_is(tab, 130.0, 150.0)] + anywhere + [where_is(tab, 250.0, 70.0)] {
+    hand.move(tab, to)
+    expect tab.bounding_box(css("#mat")) == mat
+    button = tab.bounding_box("Plant the pieces")
+    if is_beside {
+      expect button.y >= 0.0 and button.y + button.height <= F64(height)
+    }
+  }
+
+  shown = cut_shown(tab)
+  hand.let_go(tab)
+  expect shown != unaimed and cut_shown(tab) == shown and tab.is_visible("0 cuts left")
+}
+
+test "the wheel and the keys don't scroll the mat from under the mouse, until it's let go" {
+  set_time_limit(2m)
+  tab = twice_cut(860, 950, :mouse, scrolled: 0.0)
+  mat = tab.bounding_box(css("#mat"))
+  Hand.mouse.aim(tab, where_is(tab, 10.0, 230.0), where_is(tab, 130.0, 150.0))
+  tab.press("pagedown")
+  scroll_down(tab, 100.0)
+  expect tab.bounding_box(css("#mat")) == mat
+  tab.pointer_up()
+  scroll_down(tab, 100.0)
+  expect tab.bounding_box(css("#mat")).y == mat.y - 100.0
+}
+
+test "letting go makes the cut that's shown, even if the window has changed under the pointer" {
+  set_time_limit(2m)
+  hand = each(Hand.all)
+  tab = twice_cut(860, 950, hand, scrolled: 0.0)
+  hand.aim(tab, where_is(tab, 10.0, 230.0), where_is(tab, 130.0, 150.0))
+  tab.resize(860, 900)
+  wait(1s)
+  shown = cut_shown(tab)
+  hand.let_go(tab)
+  expect cut_shown(tab) == shown and tab.is_visible("0 cuts left")
 }
