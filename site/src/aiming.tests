@@ -133,8 +133,9 @@ test "in any window, however it's scrolled, the mat is still and the cut is the 
 
   scrolled = if run < 8 { 2000 } else { rng.between(0, 200) }
   tab = twice_cut(width, height, hand, scrolled: F64(scrolled))
-  hand.press(tab, reach_for(tab, 10.0, 230.0, height))
+  from = reach_for(tab, 10.0, 230.0, height)
   (mat, unaimed) = (tab.bounding_box(css("#mat")), cut_shown(tab))
+  hand.press(tab, from)
   anywhere =
     List.filled_by(3, _ => Pixel { x: F64(rng.below(width - 20)), y: F64(rng.below(height)) })
   for to in [where_is(tab, 130.0, 150.0)] + anywhere + [where_is(tab, 250.0, 70.0)] {
@@ -155,13 +156,15 @@ test "the wheel and the keys don't scroll the mat from under the mouse, until it
   set_time_limit(2m)
   tab = twice_cut(860, 950, :mouse, scrolled: 0.0)
   mat = tab.bounding_box(css("#mat"))
-  Hand.mouse.aim(tab, where_is(tab, 10.0, 230.0), where_is(tab, 130.0, 150.0))
-  tab.press("pagedown")
-  scroll_down(tab, 100.0)
+  Hand.mouse.aim(tab, where_is(tab, 10.0, 230.0), where_is(tab, 250.0, 70.0))
+  for key in ["pagedown", "down", "space", "end"] { tab.press(key) }
+  tab.scroll_by(css("#mat"), 0.0, 40.0)
+  wait(1s)
   expect tab.bounding_box(css("#mat")) == mat
   tab.pointer_up()
-  scroll_down(tab, 100.0)
-  expect tab.bounding_box(css("#mat")).y == mat.y - 100.0
+  tab.scroll_by(css("#mat"), 0.0, 40.0)
+  wait(1s)
+  expect tab.bounding_box(css("#mat")).y == mat.y - 40.0
 }
 
 test "letting go makes the cut that's shown, even if the window has changed under the pointer" {

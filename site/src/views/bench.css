@@ -4,12 +4,14 @@ aside { display: grid; gap: 1.1rem; align-self: stretch; align-content: start }
 /* The button stays in the window, and a long list scrolls behind it. */
 .finish { position: sticky; inset-block: 0; display: grid; margin: -0.6rem -0.3rem; padding: 0.6rem 0.3rem; background: var(--paper) }
 
+/* In a short window this sticks partly above it. If the page's end pushed it up there instead, a longer list would let it drop. */
 .table {
+  --height: max(32rem, 100dvh - 6.5rem);
   position: sticky;
-  top: 1rem;
+  top: min(1rem, 100dvh - var(--height) - 2rem);
   display: grid;
   grid-template: auto minmax(0, 1fr) auto auto / minmax(0, 1fr);
-  height: max(32rem, 100dvh - 6.5rem);
+  height: var(--height);
   border-radius: 1rem;
   color: #f6ecd9;
   background:

@@ -1,5 +1,6 @@
 // The screen for dividing a lifted crown.
 import icons { Icon }
+import page
 import ../rules/sprouting { grams_to_sprout }
 import ../state/cutting { Bench }
 import ../state/play
@@ -9,6 +10,15 @@ import ./requests { WishList }
 import ./words { unbroken }
 
 pub view BenchScreen(bench: Bench) {
+  // The list keeps this much room while you aim. If the page got shorter, it might have to scroll
+  // back, and that would move the mat.
+  var height_before_aiming = 0.0
+
+  fn measure_list() {
+    box = page.rect("#bench-list") else panic("the list is drawn with the mat")
+    @height_before_aiming = box.height
+  }
+
   fn put_back() {
     Window.focus("lift-{bench.bed}")
     cutting.put_back()
@@ -35,13 +45,16 @@ pub view BenchScreen(bench: Bench) {
           <Icon name={icons.undo_2}/>"Undo cut"
         </button>
       </div>
-      <Mat bench={bench}/>
+      <Mat bench={bench} on.aim={measure_list()}/>
       <p id="mat-hint" class="hint" class.is-slip={cutting.slip is not none} role="status">
         {hint(bench)}
       </p>
       <Legend/>
     </section>
-    <aside>
+    <aside
+      id="bench-list"
+      style.min-height="{if cutting.stroke is none { 0.0 } else { @height_before_aiming }}px"
+    >
       <WishList bench={cutting.preview else bench}/>
       <PieceList bench={cutting.preview else bench}/>
       <div class="finish">

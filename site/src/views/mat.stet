@@ -7,7 +7,8 @@ import ../rules/lattice { Point }
 import ../state/cutting { Bench }
 import ./words { piece_letter }
 
-pub view Mat(bench: Bench) {
+// `on.aim` is called just before a line is begun.
+pub view Mat(bench: Bench, on.aim) {
   live frame = Frame.around(bench.division.whole, 1.34, 480.0)
 
   // The pointer that's drawing the line. Any other finger is ignored.
@@ -24,13 +25,14 @@ pub view Mat(bench: Bench) {
     is_another_finger = @pointer is not none and @pointer != event.id and cutting.stroke is not none
     if event.button != 0 or is_another_finger { return }
     (@pointer, @cursor) = (event.id, none)
+    on.aim()
     cutting.start_stroke(place_of(event), by_finger: event.touch)
   }
 
+  // The line ends where it was last shown, even if something else is under the pointer by now.
   fn release(event: PointerEvent) {
     if @pointer != event.id { return }
     @pointer = none
-    cutting.move_stroke(place_of(event))
     cutting.finish_stroke()
   }
 
@@ -41,12 +43,18 @@ pub view Mat(bench: Bench) {
 
   fn press_key(event: KeyEvent) {
     if event.key == "Escape" { return let_go() }
+    if @pointer is not none and scrolls_page(event.key) { event.prevent_default() }
     if @pointer is not none or event.ctrl or event.alt or event.meta { return }
     at = @cursor else @frame.middle()
     if event.key is "Enter" | " " {
       @cursor = at
       if event.repeat { return event.prevent_default() }
-      if cutting.stroke is none { cutting.start_stroke(at) } else { cutting.finish_stroke() }
+      if cutting.stroke is none {
+        on.aim()
+        cutting.start_stroke(at)
+      } else {
+        cutting.finish_stroke()
+      }
     } else {
       step = arrow_step(event.key, if event.shift { 3 } else { 15 }) else return
       next = @frame.nearest_inside(at.plus(step))
@@ -65,11 +73,13 @@ pub view Mat(bench: Bench) {
     aria-describedby="mat-hint"
     tabindex="0"
     autofocus
+    class.is-held={@pointer is not none}
     class.is-spent={cutting.cuts_left == 0}
     on.pointerdown={press(event)}
     on.pointermove={if @pointer == event.id { cutting.move_stroke(place_of(event)) }}
     on.pointerup={release(event)}
     on.pointercancel={if @pointer == event.id { let_go() }}
+    on.wheel={if @pointer is not none { event.prevent_default() }}
     on.blur={let_go()}
     on.keydown={press_key(event)}
   >
@@ -81,6 +91,10 @@ pub view Mat(bench: Bench) {
       if @cursor is some(at) { <circle class="cursor" cx={at.x} cy={at.y} r="7"/> }
     </svg>
   </div>
+}
+
+fn scrolls_page(key: Str) -> Bool {
+  key.starts_with("Arrow") or key is " " | "PageUp" | "PageDown" | "Home" | "End"
 }
 
 fn arrow_step(key: Str, size: Int) -> Point? {
