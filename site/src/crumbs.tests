@@ -73,6 +73,29 @@ test "a home that you picked outlasts a sweeping, and undoing the cut brings the
   expect swept(tab).is_empty() and tab.screen() == before
 }
 
+fn bud_tally(tab: BrowserTab) -> List<Text> { tab.texts(css(".tally span")) }
+
+test "a living bud on a crumb is said to be swept up, and the diary counts it as lost" {
+  set_time_limit(2m)
+  tab = lift_heirloom()
+  draw(tab, -120.0, 205.0, -20.0, 245.0)
+  for is_let_go in [false, true] {
+    if is_let_go { tab.pointer_up() }
+    expect rows(tab) == ["A 4,220 g"] and tab.has_text(css(".piece-list small"), "8 buds")
+    expect swept(tab) == ["Swept up: 2 crumbs, 100 g, with 1 living bud."]
+    expect bud_tally(tab) == ["Living buds: 8 kept, 1 swept up, 0 destroyed."]
+  }
+
+  cut(tab, -270.0, -90.0, 190.0, -210.0)
+  cut(tab, -220.0, 30.0, 260.0, 40.0)
+  expect rows(tab) == ["A 1,800 g", "B 2,330 g"]
+  expect tab.texts(css(".piece-list small")).map(it => Text(it[..6])) == ["2 buds", "4 buds"]
+  expect swept(tab) == ["Swept up: 3 crumbs, 190 g, with 2 living buds."]
+  expect bud_tally(tab) == ["Living buds: 6 kept, 2 swept up, 1 destroyed."]
+  tab.click("Plant the pieces")
+  expect tab.has_text(css(".diary"), "You cut a crown into 2 pieces, and lost 3 buds.")
+}
+
 // One row of 400 g, with a bud on its first cell and another on its last.
 fn lift_strip() -> BrowserTab { lift_from(game_with("1*" + "1 ".repeat(38) + "1*")) }
 
