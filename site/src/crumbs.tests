@@ -1,3 +1,4 @@
+import random
 import test_tabs { BrowserTab, css }
 import ./page_helpers { cut, draw, lift_from, lift_heirloom }
 import ./rules/helpers { game_with }
@@ -125,4 +126,37 @@ test "a crown that's cut into nothing but crumbs is composted only once you've s
   tab.click("Plant the pieces")
   tab.click("Keep none")
   expect tab.has_text(css(".diary"), "You cut a crown into crumbs, and spared every living bud.")
+}
+
+// The sum of the numbers that come just before this word.
+fn total_before(word: Str, lines: [Text]) -> Int {
+  words = lines.join(" ").words().list()
+  var total = 0
+  for i in 1..words.size {
+    if words[i].starts_with(word) { total += words[i - 1].to_int() else continue }
+  }
+
+  total
+}
+
+test "whatever the cuts, the tally counts each living bud once, and keeps just those in the rows" {
+  set_time_limit(2m)
+  var rng = random.new(each(1, 2, 3))
+
+  // The buds are close together, so that most lines sweep some up or destroy some.
+  tab = lift_from(game_with("1*1 1 1*1x1 ".repeat(7)))
+  for _ in 0..3 {
+    x = F64(rng.between(10, 200) + rng.below(2) * 600)
+    draw(tab, x, -50.0, x, 50.0)
+    for is_let_go in [false, true] {
+      if is_let_go { tab.pointer_up() }
+      (tally, contents) = (bud_tally(tab), tab.texts(css(".piece-list small")))
+      (kept, swept_up) = (total_before("kept", tally), total_before("swept", tally))
+      expect kept == total_before("bud", contents) + total_before("starved", contents)
+      expect swept_up == total_before("living", swept(tab))
+      expect kept + swept_up + total_before("destroyed", tally) == 14
+    }
+  }
+
+  expect total_before("swept", bud_tally(tab)) > 0
 }

@@ -86,6 +86,13 @@ pub fn replanted(game: Game, lifted: Bed, division: Division, homes: [Home]) -> 
     }
   }
 
+  // Each living bud that was lifted is on one of the pieces, or else the diary counts it as lost.
+  claim if succeeds {
+    result.diary.get(game.diary.size)?.event is some(:divided(_, lost))
+      and lost + division.pieces.sum(piece => piece.crown.living_buds())
+        == division.whole.living_buds()
+  }
+
   claim if succeeds { result.year == game.year and result.keeps_score_since(game) }
 
   // A gift is set to win just if it will thrive, and nobody else's chances change.
