@@ -105,15 +105,17 @@ test "one line covers the crumbs of every cut, and follows your aim and your und
   tab = lift_strip()
   cut(tab, 50.0, -50.0, 50.0, 50.0)
   draw(tab, 757.0, -50.0, 757.0, 50.0)
-  expect swept(tab) == ["Swept up: 2 crumbs, 50 g."]
+  expect swept(tab) == ["Swept up: 2 crumbs, 50 g, with 2 living buds."]
   tab.press("escape")
   tab.pointer_up()
-  expect swept(tab) == ["Swept up: 1 crumb, 30 g."]
+  expect swept(tab) == ["Swept up: 1 crumb, 30 g, with 1 living bud."]
   cut(tab, 757.0, -50.0, 757.0, 50.0)
-  expect rows(tab) == ["A 350 g"] and swept(tab) == ["Swept up: 2 crumbs, 50 g."]
-  expect tab.count(css(".bud")) == 0 and tab.has_text(css(".tally"), "2 kept, 0 destroyed")
+  expect rows(tab) == ["A 350 g"]
+    and swept(tab) == ["Swept up: 2 crumbs, 50 g, with 2 living buds."]
+  expect tab.count(css(".bud")) == 0
+    and tab.has_text(css(".tally"), "0 kept, 2 swept up, 0 destroyed")
   tab.click("Undo cut")
-  expect rows(tab) == ["A 370 g"] and swept(tab) == ["Swept up: 1 crumb, 30 g."]
+  expect rows(tab) == ["A 370 g"] and swept(tab) == ["Swept up: 1 crumb, 30 g, with 1 living bud."]
   expect tab.count(css(".bud")) == 1
 }
 
@@ -121,11 +123,11 @@ test "a crown that's cut into nothing but crumbs is composted only once you've s
   set_time_limit(2m)
   tab = lift_strip()
   for x in [390.0, 140.0, 640.0] { cut(tab, x, -50.0, x, 50.0) }
-  expect rows(tab).is_empty() and swept(tab) == ["Swept up: 4 crumbs, 400 g."]
+  expect rows(tab).is_empty() and swept(tab) == ["Swept up: 4 crumbs, 400 g, with 2 living buds."]
   expect tab.count(css(".piece")) == 0
   tab.click("Plant the pieces")
   tab.click("Keep none")
-  expect tab.has_text(css(".diary"), "You cut a crown into crumbs, and spared every living bud.")
+  expect tab.has_text(css(".diary"), "You cut a crown into crumbs, and lost 2 buds.")
 }
 
 // The sum of the numbers that come just before this word.

@@ -1,6 +1,6 @@
 // A lifted crown and the pieces that it has been cut into.
 import ./blade { Stroke }
-import ./crown { Crown }
+import ./crown { Bud, Crown }
 import ./lattice { Point, Spot, patch_around }
 import ./sprouting { can_sprout }
 
@@ -79,8 +79,20 @@ pub fn Division.new(whole: Crown) -> Division {
   }
 }
 
+pub fn Division.living_buds_kept(self) -> Int { @pieces.sum(piece => piece.crown.living_buds()) }
+
+pub fn Division.living_buds_swept(self) -> Int { @crumbs.sum(crumb => crumb.crown.living_buds()) }
+
+pub fn Division.living_buds_destroyed(self) -> Int {
+  @whole.buds.count((spot, bud) => bud is :living and @destroyed.has(spot))
+}
+
+// Those that are on no piece, whether they were swept up or destroyed.
 pub fn Division.living_buds_lost(self) -> Int {
-  @destroyed.count(spot => @whole.buds[spot] is :living)
+  claim @pieces.sum(piece => piece.crown.living_buds()) + result == @whole.living_buds()
+
+  proof parts_share_living_buds(@pieces + @crumbs, @whole)
+  @living_buds_swept() + @living_buds_destroyed()
 }
 
 pub fn Piece.is_under(self, stroke: Stroke) -> Bool {
@@ -244,4 +256,60 @@ pub fn Division.spread_out(edit self) {
     away = piece.crown.middle().minus(middle)
     piece.offset = Point { x: away.x / 4, y: away.y / 4 }
   }
+}
+
+// Each living bud that was lifted is kept, swept up or destroyed, and just one of those.
+pub proof fn each_living_bud_counts_once(division: Division) {
+  claim division.living_buds_kept()
+      + division.living_buds_swept()
+      + division.living_buds_destroyed()
+    == division.whole.living_buds()
+
+  parts_share_living_buds(division.pieces + division.crumbs, division.whole)
+}
+
+// Counting part by part comes to the same as counting bud by bud.
+proof fn parts_share_living_buds(parts: [Piece], whole: Crown) {
+  require every part in parts { is_part_of(part.crown, whole) }
+  claim parts.sum(part => part.crown.living_buds())
+    == whole.buds.entry_list()
+      .sum(bud => if bud.value is :living { holding_bud(parts, bud.key) } else { 0 })
+
+  if parts.size > 0 {
+    parts_share_living_buds(parts[..parts.size - 1], whole)
+    living_buds_of_part(parts[parts.size - 1].crown.buds, whole.buds)
+  }
+}
+
+proof fn living_buds_of_part(part: Map<Spot, Bud>, whole: Map<Spot, Bud>) {
+  require every spot, bud in part { whole.get(spot) == bud }
+  claim part.count((_, bud) => bud is :living)
+    == whole.count((spot, bud) => bud is :living and part.has(spot))
+
+  prove every it in part.entry_list() {
+    Int(it.value is :living)
+      == whole.entry_list().sum(other => Int(other.key == it.key and other.value is :living))
+  } by {
+    key_is_found_once(whole, it.key)
+  }
+
+  prove every it in whole.entry_list() {
+    Int(it.value is :living and part.has(it.key))
+      == part.entry_list().sum(other => Int(other.key == it.key and other.value is :living))
+  } by {
+    key_is_found_once(part, it.key)
+  }
+
+  sum_by_rows_or_columns(
+    part.entry_list(),
+    whole.entry_list(),
+    (a, b) => Int(a.key == b.key and a.value is :living and b.value is :living),
+    a => Int(a.value is :living),
+    b => Int(b.value is :living and part.has(b.key)),
+  )
+}
+
+proof fn key_is_found_once(buds: Map<Spot, Bud>, spot: Spot) {
+  claim buds.entry_list().sum(it => Int(it.key == spot and it.value is :living))
+    == Int(buds.get(spot) is some(:living))
 }

@@ -124,10 +124,11 @@ test "a line across where a crumb lay cuts nothing" {
   expect Division(drawn(strip)).then_swept(down_at(190)).after(down_at(90)) is none
 }
 
-test "crumbs pile up from cut to cut, and their buds aren't counted as lost" {
+test "crumbs pile up from cut to cut, and their buds are lost but not destroyed" {
   division = Division(drawn(strip)).then_swept(down_at(50)).then_swept(down_at(750))
   expect division.weights() == [350] and division.crumb_weights() == [30, 20]
-  expect division.living_buds_lost() == 0
+  expect division.living_buds_swept() == 2 and division.living_buds_lost() == 2
+  expect division.living_buds_kept() == 0 and division.living_buds_destroyed() == 0
 }
 
 test "a small crown can be swept away altogether" {

@@ -1,5 +1,5 @@
 // What each piece has in it, and how the pieces add up.
-import ../rules/division { Piece }
+import ../rules/division { Division, Piece }
 import ../rules/replanting { Home }
 import ../rules/thriving { buds_to_thrive, most_rot_to_thrive }
 import ../state/cutting { Bench }
@@ -28,7 +28,7 @@ pub view PieceList(bench: Bench) {
         </li>
       }
     </ul>
-    <Sweepings crumbs={bench.division.crumbs}/>
+    <Sweepings division={bench.division}/>
     if bench.division.cuts > 0 { <Tally bench={bench}/> }
   </section>
 }
@@ -81,10 +81,15 @@ view Future(name: Str, piece: Piece) {
 
 fn grams_of(pieces: [Piece]) -> Int { pieces.sum(piece => piece.crown.grams()) }
 
-view Sweepings(crumbs: [Piece]) {
+view Sweepings(division: Division) {
+  (crumbs, buds) = (division.crumbs, division.living_buds_swept())
+
   if crumbs.is_empty() { return }
+
+  with_buds = if buds == 0 { "" } else { ", with {buds.with_noun("living bud", "living buds")}" }
+
   <p class="swept">
-    "Swept up: {crumbs.size.with_noun("crumb", "crumbs")}, {weight(grams_of(crumbs))}."
+    "Swept up: {crumbs.size.with_noun("crumb", "crumbs")}, {weight(grams_of(crumbs))}{with_buds}."
   </p>
 }
 
@@ -92,8 +97,6 @@ view Sweepings(crumbs: [Piece]) {
 view Tally(bench: Bench) {
   division = bench.division
   parts = division.pieces + division.crumbs
-  kept = parts.sum(part => part.crown.living_buds())
-  lost = division.living_buds_lost()
 
   <div class="shares" aria-hidden="true">
     for i, piece in bench.appraisals key i {
@@ -105,10 +108,17 @@ view Tally(bench: Bench) {
   </div>
   <p class="tally">
     "Together they weigh {weight(grams_of(parts))}, of the {weight(division.whole.grams())} you lifted. "
-    <span>"Living buds: {kept} kept, {lost} destroyed."</span>
+    <span>{bud_tally(division)}</span>
   </p>
   <p class="standard">
     "To thrive, a piece needs {buds_to_thrive} buds and at most "
     <span class="unbroken">"{weight(most_rot_to_thrive)} of rot"</span>" two springs from now."
   </p>
+}
+
+fn bud_tally(division: Division) -> Text {
+  swept = division.living_buds_swept()
+  "Living buds: {division.living_buds_kept()} kept, "
+    + (if swept == 0 { "" } else { "{swept} swept up, " })
+    + "{division.living_buds_destroyed()} destroyed."
 }
