@@ -1,5 +1,10 @@
 import test_tabs { BrowserTab, css, open_tab }
-import ./page_helpers { cut }
+import ./page_helpers { cut, open_game }
+import ./rules/game { Game }
+import ./rules/helpers { game_with, settled, slab }
+import ./rules/seasons
+import ./rules/village { Neighbor }
+import ./views/diary { event_words }
 
 with test_tabs
 
@@ -31,4 +36,53 @@ test "in a spring with four pieces of news, a rosette is announced and the rest 
       "Dr Lindqvist passed a piece on to Wren.",
       "Mrs Okafor passed a piece on to Bram.",
     ].join(" ")
+}
+
+type Fate = wins | misses | dies
+type Fates = List<Fate> where it.size <= 7
+
+// Each fate befalls one neighbor's gift next spring, and nothing else happens.
+fn game_awaiting(fates: [Fate]) -> Game {
+  var game = game_with(slab)
+  for i, fate in fates {
+    picture = match fate {
+      :wins => "1*1 1 1 ".repeat(12)
+      :misses => "1*" + "1 ".repeat(40)
+      :dies => "5*" + "5 ".repeat(470)
+    }
+
+    game.give(settled(picture, age: 1), Neighbor.all[i])
+  }
+
+  game.year += 1
+  game
+}
+
+fn check_notices(fates: [Fate]) {
+  var game = game_awaiting(fates)
+  tab = open_game(game)
+  tab.click("On to 1989")
+  seasons.pass_year(edit game)
+  news =
+    game.diary.filter(it => it.year == 1989).map(it => event_words(it.event).replace("\u{a0}", " "))
+  wins = news.filter(it => it.contains("won a rosette"))
+  expect news.size == fates.size and wins.size == fates.count(it => it is :wins)
+  if news.size <= 3 {
+    expect notices(tab) == news
+  } else {
+    ranked = wins + news.filter(it => not wins.has(it))
+    expect notices(tab) == [ranked[0], ranked[1], "And {news.size - 2} more in the diary."]
+  }
+}
+
+test "all of a spring's news is announced or counted, and rosettes are chosen first" (
+  fates: Fates,
+) {
+  set_time_limit(3m)
+  check_notices(fates)
+}
+
+test "three pieces of news keep the diary's order, and with four a late rosette comes first" {
+  set_time_limit(2m)
+  check_notices(each([Fate.dies, :misses, :wins].list(), [:dies, :misses, :misses, :wins]))
 }
