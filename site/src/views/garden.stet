@@ -1,13 +1,16 @@
 // The main screen, where the years go by.
 import icons { Icon }
 import widgets/toasts
-import ../rules/game { Game }
+import ../rules/game { Event, Game }
 import ../state/play
 import ./beds { Beds }
 import ./diary { Diary, event_words }
 import ./ending { Ending }
 import ./requests { Requests }
 import ./village_map { VillageMap }
+
+// The page shows this many toasts at once, and one more would replace the oldest.
+const most_notices = 3
 
 pub view GardenScreen() {
   game = play.game
@@ -38,7 +41,14 @@ pub view GardenScreen() {
 }
 
 fn pass_year() {
-  for event in play.pass_year() { toasts.show(event_words(event)) }
+  for notice in notices_of(play.pass_year()) { toasts.show(notice) }
+}
+
+// If the news doesn't all fit, rosettes that were won come first, and the last notice counts the rest.
+fn notices_of(news: [Event]) -> List<Text> {
+  if news.size <= most_notices { return news.map(event_words) }
+  chosen = news.sorted_by(event => event is not :won_rosette(_))[..most_notices - 1].map(event_words)
+  chosen + ["And {news.size - chosen.size} more in the diary."]
 }
 
 fn has_crowded_bed(game: Game) -> Bool {
