@@ -286,20 +286,7 @@ proof fn living_buds_of_part(part: Map<Spot, Bud>, whole: Map<Spot, Bud>) {
   claim part.count((_, bud) => bud is :living)
     == whole.count((spot, bud) => bud is :living and part.has(spot))
 
-  prove every it in part.entry_list() {
-    Int(it.value is :living)
-      == whole.entry_list().sum(other => Int(other.key == it.key and other.value is :living))
-  } by {
-    key_is_found_once(whole, it.key)
-  }
-
-  prove every it in whole.entry_list() {
-    Int(it.value is :living and part.has(it.key))
-      == part.entry_list().sum(other => Int(other.key == it.key and other.value is :living))
-  } by {
-    key_is_found_once(part, it.key)
-  }
-
+  // Both sides count the same pairs of a bud in the part and that bud in the whole.
   sum_by_rows_or_columns(
     part.entry_list(),
     whole.entry_list(),
@@ -307,9 +294,4 @@ proof fn living_buds_of_part(part: Map<Spot, Bud>, whole: Map<Spot, Bud>) {
     a => Int(a.value is :living),
     b => Int(b.value is :living and part.has(b.key)),
   )
-}
-
-proof fn key_is_found_once(buds: Map<Spot, Bud>, spot: Spot) {
-  claim buds.entry_list().sum(it => Int(it.key == spot and it.value is :living))
-    == Int(buds.get(spot) is some(:living))
 }

@@ -44,10 +44,12 @@ fn pass_year() {
   for notice in notices_of(play.pass_year()) { toasts.show(notice) }
 }
 
-// If the news doesn't all fit, rosettes that were won come first, and the last notice counts the rest.
+// If the news doesn't all fit, rosettes that were won come first, and the last notice counts the
+// rest.
 fn notices_of(news: [Event]) -> List<Text> {
   if news.size <= most_notices { return news.map(event_words) }
-  chosen = news.sorted_by(event => event is not :won_rosette(_))[..most_notices - 1].map(event_words)
+  chosen =
+    news.sorted_by(event => event is not :won_rosette(_))[..most_notices - 1].map(event_words)
   chosen + ["And {news.size - chosen.size} more in the diary."]
 }
 
