@@ -2,7 +2,7 @@ import json
 import test_tabs { css, open_tab, role, wait }
 import ./page_helpers { cut, lift_slab, open_game }
 import ./rules/game { Game }
-import ./rules/helpers { game_with, settled, slab }
+import ./rules/helpers { doomed, game_with, settled, slab }
 import ./rules/village { Neighbor }
 
 with test_tabs
@@ -57,7 +57,7 @@ test "the winner's banner counts the rosettes" {
 }
 
 test "a clump that's left alone dies out, and there's a way to begin again" {
-  tab = open_game(game_with("5*" + "5 ".repeat(470)))
+  tab = open_game(game_with(doomed))
   tab.click("On to 1988")
   expect tab.is_visible("The last of Gran's rhubarb is gone") and not tab.is_visible("On to 1989")
   tab.click("Begin with a new clump")

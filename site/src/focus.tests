@@ -2,7 +2,7 @@ import json
 import test_tabs { BrowserTab, css }
 import ./page_helpers { lift_slab, open_game }
 import ./rules/game { Game }
-import ./rules/helpers { game_with, slab }
+import ./rules/helpers { doomed, game_with, slab }
 
 with test_tabs
 
@@ -45,7 +45,7 @@ fn page_after(move: Move) -> BrowserTab {
     :put_back => press_each(halved(), ["Put it back"])
     :plant => press_each(halved(), ["Plant the pieces"])
     :bake => press_each(open_game(game), ["Bake a pie for Mrs Okafor"])
-    :last_plant_dies => press_each(open_game(game_with("5*" + "5 ".repeat(470))), ["On to 1988"])
+    :last_plant_dies => press_each(open_game(game_with(doomed)), ["On to 1988"])
     :begin_after_losing => press_each(open_game(lost), ["Begin with a new clump"])
     :begin_after_winning => press_each(open_game(won), ["Begin with a new clump", "Start again"])
     :other_tab_takes_the_crown => after_a_fresh_start_elsewhere(halved(), css("#mat"))

@@ -1,7 +1,7 @@
 import test_tabs { BrowserTab, css, open_tab }
 import ./page_helpers { cut, open_game }
 import ./rules/game { Game }
-import ./rules/helpers { game_with, settled, slab }
+import ./rules/helpers { doomed, game_with, settled, slab }
 import ./rules/seasons
 import ./rules/village { Neighbor }
 import ./views/diary { event_words }
@@ -48,7 +48,7 @@ fn game_awaiting(fates: [Fate]) -> Game {
     picture = match fate {
       :wins => "1*1 1 1 ".repeat(12)
       :misses => "1*" + "1 ".repeat(40)
-      :dies => "5*" + "5 ".repeat(470)
+      :dies => doomed
     }
 
     game.give(settled(picture, age: 1), Neighbor.all[i])

@@ -1,5 +1,5 @@
 import json
-import ./helpers { game_with, settled, slab }
+import ./helpers { game_with, overgrown, settled, slab }
 import ./seasons { pass_year }
 
 test "a plant grows into just what was foreseen, through pies and reloads" {
@@ -17,15 +17,14 @@ test "a plant grows into just what was foreseen, through pies and reloads" {
 }
 
 test "nothing is foreseen from the spring that a plant dies" {
-  // These are too large to put on root, and all that they have turns to wood in that spring.
   (age, springs) = each((5, 0), (4, 1), (3, 2))
-  game = game_with("{age}*" + "{age} ".repeat(470))
+  game = game_with(overgrown(age))
   expect look_ahead(game.beds[1], game).size == springs
 }
 
 test "an outlook tells of a death in the first or second spring, and of none later" {
   (age, death) = each((5, some(1988)), (4, some(1989)), (3, none))
-  game = game_with("{age}*" + "{age} ".repeat(470))
+  game = game_with(overgrown(age))
   outlook = outlook_for(game.beds[1], game)
   expect if death is some(spring) { outlook == :dies(spring) } else { outlook is :falls_short(_) }
 }

@@ -3,6 +3,7 @@ import ./crown { Bud, Crown, Tissue }
 import ./lattice { Spot }
 import ./game { Game }
 import ./plant { Plant }
+import ./seasons { pass_year }
 import ./sketch { Sketch }
 
 pub fn drawn(picture: Str) -> Crown {
@@ -48,10 +49,22 @@ pub fn four_buds(grams: Int) -> Text {
   picture
 }
 
+// One row of root of this age, with a bud. It's too large to put on more, so it dies in the spring
+// that its root turns to wood.
+pub fn overgrown(age: Int) -> Text { "{age}*" + "{age} ".repeat(470) }
+
+// All of this turns to wood next spring, and so it dies then.
+pub const doomed = overgrown(5)
+
 // A game whose only plant is this one, in the middle bed.
 pub fn game_with(picture: Str) -> Game {
   var game = Game(1)
   game.beds[1] = settled(picture)
+  game
+}
+
+pub fn after_years(take game: Game, years: Int) -> Game {
+  for _ in 0..years { pass_year(edit game) }
   game
 }
 

@@ -1,6 +1,6 @@
 import json
 import random
-import ./helpers { Change, block_with, drawn, slab }
+import ./helpers { Change, block_with, doomed, drawn, slab }
 import ./lattice { patch_around }
 
 fn planted(picture: Str) -> Plant {
@@ -20,7 +20,7 @@ test "a piece grows only from the root that feeds a bud" {
 
 test "old root turns to wood, and a plant with no other root dies" {
   var rng = random.new(1)
-  expect planted("5*" + "5 ".repeat(470)).next_year(edit rng) is none
+  expect planted(doomed).next_year(edit rng) is none
 }
 
 test "a plant gives no stalks in its first year, two a bud after that, and one if crowded" {

@@ -3,15 +3,10 @@ import ./blade { Stroke }
 import ./division { Division }
 import ./forecast { outlook_for }
 import ./game { Event }
-import ./helpers { game_with, settled, slab }
+import ./helpers { after_years, doomed, game_with, settled, slab }
 import ./lattice { Point }
 import ./wishes { Appraisal }
 import ./replanting { leaves_you_a_plant, replanted, suggest_homes }
-
-fn after_years(take game: Game, years: Int) -> Game {
-  for _ in 0..years { pass_year(edit game) }
-  game
-}
 
 fn news(game: Game) -> List<Event> {
   game.diary.filter(entry => entry.year == game.year).map(entry => entry.event)
@@ -93,9 +88,6 @@ test "if you lose your last plant, a neighbor brings a piece back" {
   later = after_years(game, 1)
   expect later.beds[1].generation == 1 and later.diary.any(it => it.event == :gave_back(:wren))
 }
-
-// This is too large to put on root, and all of it turns to wood next year.
-const doomed = "5*" + "5 ".repeat(470)
 
 test "a plant that dies leaves its bed or garden bare, and its owner asks again" {
   var game = game_with(slab)

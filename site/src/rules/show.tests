@@ -1,15 +1,10 @@
 import json
 import ./forecast { look_ahead, outlook_for }
 import ./game { Event }
-import ./helpers { four_buds, game_with, settled, slab }
+import ./helpers { after_years, doomed, four_buds, game_with, overgrown, settled, slab }
 import ./seasons { pass_year }
 
 const before_the_show: [u8] = embed "saves/before_the_show.json"
-
-fn after_years(take game: Game, years: Int) -> Game {
-  for _ in 0..years { pass_year(edit game) }
-  game
-}
 
 fn verdicts(game: Game) -> List<(Int, Event)> {
   game.diary
@@ -82,7 +77,7 @@ test "your own plants and pieces that were passed on are neither judged nor left
 test "a gift that dies first isn't judged" {
   (age, death) = each((5, 1991), (4, 1992))
   var game = Game { ..game_with(slab), year: 1990 }
-  game.give(settled("{age}*" + "{age} ".repeat(470), age: 0), :wren)
+  game.give(settled(overgrown(age), age: 0), :wren)
   later = after_years(game, 3)
   expect later.diary.any(it => it.year == death and it.event == :died_away(:wren))
   expect verdicts(later).is_empty() and later.rosettes.is_empty()
@@ -90,7 +85,7 @@ test "a gift that dies first isn't judged" {
 
 test "a rosette outlasts its plant, and a new gift can win another" {
   var game = after_years(with_gift(four_buds(300), :wren), 2)
-  game.gardens[:wren].plant = settled("5*" + "5 ".repeat(470))
+  game.gardens[:wren].plant = settled(doomed)
   pass_year(edit game)
   expect not game.gardens.has(:wren) and game.rosettes == [:wren]
   game.give(settled(four_buds(500), age: 0), :wren)

@@ -2,7 +2,7 @@ import json
 import test_tabs { BrowserTab, css, open_tab }
 import ../page_helpers { cut, draw, lift_from, lift_slab, open_game, quarter, quartered_heirloom }
 import ../rules/game { Game }
-import ../rules/helpers { game_with, slab }
+import ../rules/helpers { game_with, overgrown, slab }
 
 with test_tabs
 
@@ -22,7 +22,7 @@ test "a bed's next three springs are drawn at one scale, each under today's outl
 }
 
 test "a plant that will die says when, and shows nothing later" {
-  tab = open_game(game_with("4*" + "4 ".repeat(470)))
+  tab = open_game(game_with(overgrown(4)))
   tab.click("Look ahead at the middle bed")
   expect tab.texts(css(".spring h3")) == ["1988"]
   expect tab.texts(css(".death")) == ["It dies in 1989, of age and rot."]
