@@ -1,6 +1,9 @@
 import random
 import test_tabs { BrowserTab, css, open_blank_tab, wait }
-import ./page_helpers { cut, pixel_of }
+import ./page_helpers {
+  across_heirloom, cut, down_heirloom, is_plant_button_in_view, line, pixel_of, press_keys, weights,
+}
+import ./rules/lattice { Point }
 
 with test_tabs
 
@@ -24,8 +27,8 @@ fn scroll_down(tab: BrowserTab, pixels: F64) {
   wait(1s)
 }
 
-fn where_is(tab: BrowserTab, x: F64, y: F64) -> Pixel {
-  (mat, at) = (tab.bounding_box(css("#mat")), pixel_of(tab, x, y))
+fn where_is(tab: BrowserTab, place: Point) -> Pixel {
+  (mat, at) = (tab.bounding_box(css("#mat")), pixel_of(tab, place))
   Pixel { x: mat.x + at.0, y: mat.y + at.1 }
 }
 
@@ -62,27 +65,29 @@ fn Hand.aim(self, tab: BrowserTab, from: Pixel, to: Pixel, steps: Int = 1) {
   }
 }
 
-fn weights(tab: BrowserTab) -> List<Text> { tab.texts(css(".piece-list strong")) }
-
 test "in a short window that's scrolled to the bottom, a longer list doesn't move the mat" {
   set_time_limit(2m)
   (width, height) = each((1093, 500), (1280, 545))
   tab = lift_in_window(width, height, :mouse)
-  cut(tab, 20.0, -200.0, 20.0, 250.0)
+  cut(tab, down_heirloom)
   scroll_down(tab, 2000.0)
   mat = tab.bounding_box(css("#mat"))
-  Hand.mouse.aim(tab, where_is(tab, -220.0, 30.0), where_is(tab, 260.0, 40.0))
+  Hand.mouse.aim(tab, where_is(tab, across_heirloom.from), where_is(tab, across_heirloom.to))
   expect weights(tab) == ["990 g", "1,190 g", "890 g", "1,250 g"]
   tab.pointer_up()
   expect weights(tab) == ["990 g", "1,190 g", "890 g", "1,250 g"] and tab.is_visible("1 cut left")
   expect tab.bounding_box(css("#mat")) == mat
 }
 
-// A line from (10, 230) then makes the list shorter at first, and longer as it goes on.
+// After `twice_cut`, a line from `start` makes the list shorter at first, and longer as it goes on.
+const start = Point { x: 10, y: 230 }
+const near_end = Point { x: 130, y: 150 }
+const far_end = Point { x: 250, y: 70 }
+
 fn twice_cut(width: Int, height: Int, hand: Hand, scrolled: F64 = 2000.0) -> BrowserTab {
   tab = lift_in_window(width, height, hand)
-  cut(tab, -70.0, 210.0, 110.0, 130.0)
-  cut(tab, -180.0, 280.0, 220.0, 150.0)
+  cut(tab, line(-70, 210, 110, 130))
+  cut(tab, line(-180, 280, 220, 150))
   scroll_down(tab, scrolled)
   tab
 }
@@ -91,7 +96,7 @@ test "in a tall window that's scrolled to the bottom, a shorter list doesn't mov
   set_time_limit(2m)
   (width, height, hand) = each((820, 1100, Hand.finger), (860, 950, Hand.mouse))
   tab = twice_cut(width, height, hand)
-  hand.aim(tab, where_is(tab, 10.0, 230.0), where_is(tab, 130.0, 150.0))
+  hand.aim(tab, where_is(tab, start), where_is(tab, near_end))
   for is_let_go in [false, true] {
     if is_let_go { hand.let_go(tab) }
     expect weights(tab) == ["3,410 g", "150 g", "650 g"]
@@ -105,7 +110,7 @@ test "the mat doesn't shake under a slow drag" {
   set_time_limit(2m)
   (width, height, hand) = each((820, 1100, Hand.finger), (860, 950, Hand.mouse))
   tab = twice_cut(width, height, hand)
-  hand.aim(tab, where_is(tab, 10.0, 230.0), where_is(tab, 250.0, 70.0), steps: 16)
+  hand.aim(tab, where_is(tab, start), where_is(tab, far_end), steps: 16)
 }
 
 // All that the list says of the cut, but not the forecasts, which wait until it's made.
@@ -114,10 +119,10 @@ fn cut_shown(tab: BrowserTab) -> List<Text> {
 }
 
 // Scrolls no further than it must, to bring this place into the window with room to aim above it.
-fn reach_for(tab: BrowserTab, x: F64, y: F64, height: Int) -> Pixel {
-  down = where_is(tab, x, y).y
+fn reach_for(tab: BrowserTab, place: Point, height: Int) -> Pixel {
+  down = where_is(tab, place).y
   scroll_down(tab, down - down.clamp(240.0, F64(height) - 20.0))
-  where_is(tab, x, y)
+  where_is(tab, place)
 }
 
 test "in any window, however it's scrolled, the mat is still and the cut is the one that's shown" {
@@ -133,18 +138,15 @@ test "in any window, however it's scrolled, the mat is still and the cut is the 
 
   scrolled = if run < 8 { 2000 } else { rng.between(0, 200) }
   tab = twice_cut(width, height, hand, scrolled: F64(scrolled))
-  from = reach_for(tab, 10.0, 230.0, height)
+  from = reach_for(tab, start, height)
   (mat, unaimed) = (tab.bounding_box(css("#mat")), cut_shown(tab))
   hand.press(tab, from)
   anywhere =
     List.filled_by(3, _ => Pixel { x: F64(rng.below(width - 20)), y: F64(rng.below(height)) })
-  for to in [where_is(tab, 130.0, 150.0)] + anywhere + [where_is(tab, 250.0, 70.0)] {
+  for to in [where_is(tab, near_end)] + anywhere + [where_is(tab, far_end)] {
     hand.move(tab, to)
     expect tab.bounding_box(css("#mat")) == mat
-    button = tab.bounding_box("Plant the pieces")
-    if is_beside {
-      expect button.y >= 0.0 and button.y + button.height <= F64(height)
-    }
+    if is_beside { expect is_plant_button_in_view(tab, height) }
   }
 
   shown = cut_shown(tab)
@@ -156,8 +158,8 @@ test "the wheel and the keys don't scroll the mat from under the mouse, until it
   set_time_limit(2m)
   tab = twice_cut(860, 950, :mouse, scrolled: 0.0)
   mat = tab.bounding_box(css("#mat"))
-  Hand.mouse.aim(tab, where_is(tab, 10.0, 230.0), where_is(tab, 250.0, 70.0))
-  for key in ["pagedown", "down", "space", "end"] { tab.press(key) }
+  Hand.mouse.aim(tab, where_is(tab, start), where_is(tab, far_end))
+  press_keys(tab, "pagedown down space end")
   tab.scroll_by(css("#mat"), 0.0, 40.0)
   wait(1s)
   expect tab.bounding_box(css("#mat")) == mat
@@ -171,7 +173,7 @@ test "letting go makes the cut that's shown, even if the window has changed unde
   set_time_limit(2m)
   hand = each(Hand.all)
   tab = twice_cut(860, 950, hand, scrolled: 0.0)
-  hand.aim(tab, where_is(tab, 10.0, 230.0), where_is(tab, 130.0, 150.0))
+  hand.aim(tab, where_is(tab, start), where_is(tab, near_end))
   tab.resize(860, 900)
   wait(1s)
   shown = cut_shown(tab)

@@ -1,6 +1,6 @@
 import json
 import test_tabs { css, open_tab, role, wait }
-import ./page_helpers { cut, lift_slab, open_game }
+import ./page_helpers { cut, down_slab, lift_slab, open_game, through_slabs_bud }
 import ./rules/game { Game }
 import ./rules/helpers { doomed, game_with, settled, slab }
 import ./rules/village { Neighbor }
@@ -21,7 +21,7 @@ test "the first visit has a crown to lift, and notes on what to do" {
 
 test "the diary tells of a division" {
   tab = lift_slab()
-  cut(tab, 35.0, -50.0, 35.0, 200.0)
+  cut(tab, through_slabs_bud)
   tab.click("Plant the pieces")
   expect tab.has_text(css(".diary"), "You cut a crown into 2 pieces, and lost 1 bud.")
 }
@@ -42,7 +42,7 @@ test "planting the last garden ends the game" {
   tab = open_game(game)
   expect tab.count(css(".ending")) == 0
   tab.click("Lift the middle bed")
-  cut(tab, 155.0, -50.0, 155.0, 200.0)
+  cut(tab, down_slab)
   tab.click("Plant the pieces")
   expect tab.is_visible("Rhubarb in every garden!")
   expect tab.has_text(

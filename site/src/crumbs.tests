@@ -1,26 +1,29 @@
 import random
 import test_tabs { BrowserTab, css }
-import ./page_helpers { cut, draw, lift_from, lift_heirloom }
+import ./page_helpers {
+  across_heirloom, cut, draw, home_of, leaving_two_crumbs, lift_from, lift_heirloom, line,
+  off_heirlooms_corner, pick, weights,
+}
 import ./rules/helpers { game_with }
 
 with test_tabs
 
-fn rows(tab: BrowserTab) -> List<Text> {
-  (letters, weights) = (tab.texts(css(".letter")), tab.texts(css(".piece-list strong")))
-  List.filled_by(letters.size, i => "{letters[i]} {weights[i]}")
+fn lettered_weights(tab: BrowserTab) -> List<Text> {
+  (letters, grams) = (tab.texts(css(".letter")), weights(tab))
+  List.filled_by(letters.size, i => "{letters[i]} {grams[i]}")
 }
 
 fn swept(tab: BrowserTab) -> List<Text> { tab.texts(css(".swept")) }
 
 fn trimmed_heirloom() -> BrowserTab {
   tab = lift_heirloom()
-  cut(tab, -210.0, 50.0, -140.0, 270.0)
+  cut(tab, line(-210, 50, -140, 270))
   tab
 }
 
 test "a line that takes off only a crumb costs a cut, and what's left can be planted" {
   tab = trimmed_heirloom()
-  expect rows(tab) == ["A 4,220 g"] and swept(tab) == ["Swept up: 1 crumb, 100 g."]
+  expect lettered_weights(tab) == ["A 4,220 g"] and swept(tab) == ["Swept up: 1 crumb, 100 g."]
   expect tab.count(css(".piece")) == 1 and tab.is_visible("2 cuts left")
   expect tab.has_text(css(".tally"), "Together they weigh 4,320 g, of the 4,320 g you lifted.")
   tab.click("Plant the pieces")
@@ -30,14 +33,15 @@ test "a line that takes off only a crumb costs a cut, and what's left can be pla
 
 test "a piece of 110 g isn't a crumb" {
   tab = lift_heirloom()
-  cut(tab, 290.0, 300.0, 180.0, -150.0)
-  expect rows(tab) == ["A 4,210 g", "B 110 g"] and tab.texts(css(".verdict")) == ["No living bud"]
+  cut(tab, line(290, 300, 180, -150))
+  expect lettered_weights(tab) == ["A 4,210 g", "B 110 g"]
+    and tab.texts(css(".verdict")) == ["No living bud"]
   expect tab.count(css(".piece")) == 2 and swept(tab).is_empty()
 }
 
 test "no later line touches a crumb" {
   tab = trimmed_heirloom()
-  cut(tab, -280.0, 190.0, -240.0, 150.0)
+  cut(tab, line(-280, 190, -240, 150))
   expect tab.is_visible("That line didn't part anything, so it cost no cut.")
   expect tab.is_visible("2 cuts left") and swept(tab) == ["Swept up: 1 crumb, 100 g."]
 }
@@ -45,14 +49,14 @@ test "no later line touches a crumb" {
 test "crumbs have no letter or row, while you aim or afterward, and the diary leaves them out" {
   set_time_limit(2m)
   tab = lift_heirloom()
-  cut(tab, -240.0, 10.0, 80.0, 320.0)
-  draw(tab, 140.0, -90.0, 60.0, 320.0)
+  cut(tab, off_heirlooms_corner)
+  draw(tab, leaving_two_crumbs)
   for is_let_go in [false, true] {
     if is_let_go { tab.pointer_up() }
     expect tab.count(css(".piece")) == if is_let_go { 3 } else { 2 }
-    expect rows(tab) == ["A 1,130 g", "B 2,640 g", "C 510 g"]
+    expect lettered_weights(tab) == ["A 1,130 g", "B 2,640 g", "C 510 g"]
     expect tab.texts(css(".tag")) == ["A", "B", "C"] and swept(tab) == ["Swept up: 2 crumbs, 40 g."]
-    expect tab.value("Home for piece A") == "Your middle bed"
+    expect home_of(tab, "A") == "Your middle bed"
     expect tab.texts(css(".is-met strong")) == ["Mrs Okafor", "Dr Lindqvist"]
     expect tab.texts(css(".is-met b")) == ["Gets B", "Gets C"]
   }
@@ -64,13 +68,13 @@ test "crumbs have no letter or row, while you aim or afterward, and the diary le
 test "a home that you picked outlasts a sweeping, and undoing the cut brings the crumbs back" {
   set_time_limit(2m)
   tab = lift_heirloom()
-  cut(tab, -240.0, 10.0, 80.0, 320.0)
-  tab.type("Home for piece B", "Your left bed")
+  cut(tab, off_heirlooms_corner)
+  pick(tab, "B", "Your left bed")
   before = tab.screen()
-  cut(tab, 140.0, -90.0, 60.0, 320.0)
-  expect rows(tab)[2] == "C 510 g" and tab.value("Home for piece C") == "Your left bed"
+  cut(tab, leaving_two_crumbs)
+  expect lettered_weights(tab)[2] == "C 510 g" and home_of(tab, "C") == "Your left bed"
   tab.click("Undo cut")
-  expect rows(tab) == ["A 3,810 g", "B 510 g"] and tab.value("Home for piece B") == "Your left bed"
+  expect lettered_weights(tab) == ["A 3,810 g", "B 510 g"] and home_of(tab, "B") == "Your left bed"
   expect swept(tab).is_empty() and tab.screen() == before
 }
 
@@ -79,17 +83,18 @@ fn bud_tally(tab: BrowserTab) -> List<Text> { tab.texts(css(".tally span")) }
 test "a living bud on a crumb is said to be swept up, and the diary counts it as lost" {
   set_time_limit(2m)
   tab = lift_heirloom()
-  draw(tab, -120.0, 205.0, -20.0, 245.0)
+  draw(tab, line(-120, 205, -20, 245))
   for is_let_go in [false, true] {
     if is_let_go { tab.pointer_up() }
-    expect rows(tab) == ["A 4,220 g"] and tab.has_text(css(".piece-list small"), "8 buds")
+    expect lettered_weights(tab) == ["A 4,220 g"]
+      and tab.has_text(css(".piece-list small"), "8 buds")
     expect swept(tab) == ["Swept up: 2 crumbs, 100 g, with 1 living bud."]
     expect bud_tally(tab) == ["Living buds: 8 kept, 1 swept up, 0 destroyed."]
   }
 
-  cut(tab, -270.0, -90.0, 190.0, -210.0)
-  cut(tab, -220.0, 30.0, 260.0, 40.0)
-  expect rows(tab) == ["A 1,800 g", "B 2,330 g"]
+  cut(tab, line(-270, -90, 190, -210))
+  cut(tab, across_heirloom)
+  expect lettered_weights(tab) == ["A 1,800 g", "B 2,330 g"]
   expect tab.texts(css(".piece-list small")).map(it => Text(it[..6])) == ["2 buds", "4 buds"]
   expect swept(tab) == ["Swept up: 3 crumbs, 190 g, with 2 living buds."]
   expect bud_tally(tab) == ["Living buds: 6 kept, 2 swept up, 1 destroyed."]
@@ -103,27 +108,29 @@ fn lift_strip() -> BrowserTab { lift_from(game_with("1*" + "1 ".repeat(38) + "1*
 test "one line covers the crumbs of every cut, and follows your aim and your undoing" {
   set_time_limit(2m)
   tab = lift_strip()
-  cut(tab, 50.0, -50.0, 50.0, 50.0)
-  draw(tab, 757.0, -50.0, 757.0, 50.0)
+  cut(tab, line(50, -50, 50, 50))
+  draw(tab, line(757, -50, 757, 50))
   expect swept(tab) == ["Swept up: 2 crumbs, 50 g, with 2 living buds."]
   tab.press("escape")
   tab.pointer_up()
   expect swept(tab) == ["Swept up: 1 crumb, 30 g, with 1 living bud."]
-  cut(tab, 757.0, -50.0, 757.0, 50.0)
-  expect rows(tab) == ["A 350 g"]
+  cut(tab, line(757, -50, 757, 50))
+  expect lettered_weights(tab) == ["A 350 g"]
     and swept(tab) == ["Swept up: 2 crumbs, 50 g, with 2 living buds."]
   expect tab.count(css(".bud")) == 0
     and tab.has_text(css(".tally"), "0 kept, 2 swept up, 0 destroyed")
   tab.click("Undo cut")
-  expect rows(tab) == ["A 370 g"] and swept(tab) == ["Swept up: 1 crumb, 30 g, with 1 living bud."]
+  expect lettered_weights(tab) == ["A 370 g"]
+    and swept(tab) == ["Swept up: 1 crumb, 30 g, with 1 living bud."]
   expect tab.count(css(".bud")) == 1
 }
 
 test "a crown that's cut into nothing but crumbs is composted only once you've said yes" {
   set_time_limit(2m)
   tab = lift_strip()
-  for x in [390.0, 140.0, 640.0] { cut(tab, x, -50.0, x, 50.0) }
-  expect rows(tab).is_empty() and swept(tab) == ["Swept up: 4 crumbs, 400 g, with 2 living buds."]
+  for x in [390, 140, 640] { cut(tab, line(x, -50, x, 50)) }
+  expect lettered_weights(tab).is_empty()
+    and swept(tab) == ["Swept up: 4 crumbs, 400 g, with 2 living buds."]
   expect tab.count(css(".piece")) == 0
   tab.click("Plant the pieces")
   tab.click("Keep none")
@@ -148,8 +155,8 @@ test "whatever the cuts, the tally counts each living bud once, and keeps just t
   // The buds are close together, so that most lines sweep some up or destroy some.
   tab = lift_from(game_with("1*1 1 1*1x1 ".repeat(7)))
   for _ in 0..3 {
-    x = F64(rng.between(10, 200) + rng.below(2) * 600)
-    draw(tab, x, -50.0, x, 50.0)
+    x = rng.between(10, 200) + rng.below(2) * 600
+    draw(tab, line(x, -50, x, 50))
     for is_let_go in [false, true] {
       if is_let_go { tab.pointer_up() }
       (tally, contents) = (bud_tally(tab), tab.texts(css(".piece-list small")))

@@ -1,19 +1,19 @@
 import json
 import test_tabs { BrowserTab, css }
-import ./page_helpers { lift_slab, open_game }
+import ./page_helpers { lift_slab, open_game, press_keys }
 import ./rules/game { Game }
 import ./rules/helpers { doomed, game_with, slab }
 
 with test_tabs
 
-fn press_each(tab: BrowserTab, buttons: [Str]) -> BrowserTab {
+fn press_buttons(tab: BrowserTab, buttons: [Str]) -> BrowserTab {
   for button in buttons { tab.press_in(button, "enter") }
   tab
 }
 
-fn halved() -> BrowserTab {
+fn slab_halved_by_keys() -> BrowserTab {
   tab = lift_slab()
-  for key in ["enter", "down", "down", "enter"] { tab.press(key) }
+  press_keys(tab, "enter down down enter")
   tab
 }
 
@@ -40,15 +40,15 @@ fn page_after(move: Move) -> BrowserTab {
   game = game_with(slab)
   (lost, won) = (Game { ..game, beds: Map() }, Game { ..game, finished_in: 1987 })
   match move {
-    :lift => press_each(open_game(game), ["Lift the middle bed"])
-    :undo => press_each(halved(), ["Undo cut"])
-    :put_back => press_each(halved(), ["Put it back"])
-    :plant => press_each(halved(), ["Plant the pieces"])
-    :bake => press_each(open_game(game), ["Bake a pie for Mrs Okafor"])
-    :last_plant_dies => press_each(open_game(game_with(doomed)), ["On to 1988"])
-    :begin_after_losing => press_each(open_game(lost), ["Begin with a new clump"])
-    :begin_after_winning => press_each(open_game(won), ["Begin with a new clump", "Start again"])
-    :other_tab_takes_the_crown => after_a_fresh_start_elsewhere(halved(), css("#mat"))
+    :lift => press_buttons(open_game(game), ["Lift the middle bed"])
+    :undo => press_buttons(slab_halved_by_keys(), ["Undo cut"])
+    :put_back => press_buttons(slab_halved_by_keys(), ["Put it back"])
+    :plant => press_buttons(slab_halved_by_keys(), ["Plant the pieces"])
+    :bake => press_buttons(open_game(game), ["Bake a pie for Mrs Okafor"])
+    :last_plant_dies => press_buttons(open_game(game_with(doomed)), ["On to 1988"])
+    :begin_after_losing => press_buttons(open_game(lost), ["Begin with a new clump"])
+    :begin_after_winning => press_buttons(open_game(won), ["Begin with a new clump", "Start again"])
+    :other_tab_takes_the_crown => after_a_fresh_start_elsewhere(slab_halved_by_keys(), css("#mat"))
     :other_tab_begins_again =>
       after_a_fresh_start_elsewhere(open_game(lost), "Begin with a new clump")
   }

@@ -1,5 +1,5 @@
 import test_tabs { BrowserTab, css, open_tab }
-import ./page_helpers { cut, open_game }
+import ./page_helpers { across_heirloom, aslant_heirloom, cut, down_heirloom, open_game, pick }
 import ./rules/game { Game }
 import ./rules/helpers { doomed, game_with, settled, slab }
 import ./rules/seasons
@@ -18,10 +18,10 @@ test "in a spring with four pieces of news, a rosette is announced and the rest 
   tab = open_tab("/")
   tab.click("Bake a pie for Mrs Okafor")
   tab.click("Lift the middle bed")
-  cut(tab, 20.0, -200.0, 20.0, 250.0)
-  cut(tab, -220.0, 30.0, 260.0, 40.0)
-  cut(tab, -150.0, 200.0, 200.0, -100.0)
-  tab.type("Home for piece D", "Mrs Okafor")
+  cut(tab, down_heirloom)
+  cut(tab, across_heirloom)
+  cut(tab, aslant_heirloom)
+  pick(tab, "D", "Mrs Okafor")
   for button in ["Plant the pieces", "On to 1988", "On to 1989"] { tab.click(button) }
   expect notices(tab) == [
     "Your gift to Dr Lindqvist won a rosette at the show.",

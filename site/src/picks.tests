@@ -1,6 +1,9 @@
 import random { Rng }
 import test_tabs { BrowserTab, css }
-import ./page_helpers { cut, draw, heirloom_in_four, lift_heirloom }
+import ./page_helpers {
+  aslant_heirloom, cut, draw, heirloom_in_four, home_of, leaving_two_crumbs, lift_heirloom,
+  off_heirlooms_corner, pick,
+}
 import ./rules/blade { Stroke }
 import ./rules/crown { Crown }
 import ./rules/division { Division }
@@ -12,22 +15,19 @@ import ./views/words { home_name, piece_letter, weight }
 
 with test_tabs
 
-fn pick(tab: BrowserTab, letter: Str, home: Str) { tab.type("Home for piece {letter}", home) }
-
 // The letter, weight and home of each piece that will sprout.
-fn rows(tab: BrowserTab) -> List<Text> {
-  (letters, weights) = (tab.texts(css(".sprouts .letter")), tab.texts(css(".sprouts strong")))
-  List.filled_by(letters.size, i => {
-    "{letters[i]} {weights[i]}: {tab.value("Home for piece {letters[i]}")}"
-  })
+fn homes_listed(tab: BrowserTab) -> List<Text> {
+  (letters, grams) = (tab.texts(css(".sprouts .letter")), tab.texts(css(".sprouts strong")))
+  List.filled_by(letters.size, i => { "{letters[i]} {grams[i]}: {home_of(tab, letters[i])}" })
 }
 
-// This leaves B and C alone, which become C and D. They're the rows while aiming, and afterward.
-fn rows_for_third_cut(tab: BrowserTab) -> List<Text> {
-  draw(tab, -150.0, 200.0, 200.0, -100.0)
-  aimed = rows(tab)
+// This leaves B and C alone, which become C and D. The homes are the same while aiming, and
+// afterward.
+fn homes_after_third_cut(tab: BrowserTab) -> List<Text> {
+  draw(tab, aslant_heirloom)
+  aimed = homes_listed(tab)
   tab.pointer_up()
-  expect rows(tab) == aimed and tab.is_visible("0 cuts left")
+  expect homes_listed(tab) == aimed and tab.is_visible("0 cuts left")
   aimed
 }
 
@@ -45,7 +45,7 @@ test "a pick that you've replaced doesn't compost a neighbor's gift after the ne
   pick(tab, "B", "Mrs Okafor")
   pick(tab, "D", "Your right bed")
   pick(tab, "B", "Dr Lindqvist")
-  expect rows_for_third_cut(tab) == suggested_for_six
+  expect homes_after_third_cut(tab) == suggested_for_six
   expect tab.texts(css(".verdict")) == ["No living bud"]
 }
 
@@ -54,7 +54,7 @@ test "a pick whose home you gave away doesn't come back when the other piece is 
   tab = heirloom_in_four()
   pick(tab, "C", "Mrs Okafor")
   pick(tab, "A", "Mrs Okafor")
-  expect rows_for_third_cut(tab) == suggested_for_six
+  expect homes_after_third_cut(tab) == suggested_for_six
 }
 
 test "a piece gets its pick back with its home, if your very next pick moves the same piece on" {
@@ -63,8 +63,8 @@ test "a piece gets its pick back with its home, if your very next pick moves the
   pick(tab, "C", "Your right bed")
   pick(tab, "B", "Your right bed")
   pick(tab, "B", "Dr Lindqvist")
-  expect tab.value("Home for piece C") == "Your right bed"
-  expect rows_for_third_cut(tab) == [
+  expect home_of(tab, "C") == "Your right bed"
+  expect homes_after_third_cut(tab) == [
     "A 640 g: Your left bed",
     "C 1,190 g: Dr Lindqvist",
     "D 890 g: Your right bed",
@@ -76,15 +76,15 @@ test "a piece gets its pick back with its home, if your very next pick moves the
 test "undoing a cut brings back the homes from before it, and undoes the picks made since" {
   set_time_limit(2m)
   tab = lift_heirloom()
-  cut(tab, -240.0, 10.0, 80.0, 320.0)
+  cut(tab, off_heirlooms_corner)
   pick(tab, "A", "Your left bed")
-  cut(tab, 140.0, -90.0, 60.0, 320.0)
-  expect rows(tab)[2] == "C 510 g: Dr Lindqvist"
+  cut(tab, leaving_two_crumbs)
+  expect homes_listed(tab)[2] == "C 510 g: Dr Lindqvist"
   pick(tab, "C", "Your left bed")
   tab.click("Undo cut")
-  expect rows(tab) == ["A 3,810 g: Your left bed", "B 510 g: Mrs Okafor"]
-  cut(tab, 140.0, -90.0, 60.0, 320.0)
-  expect rows(tab)[2] == "C 510 g: Dr Lindqvist"
+  expect homes_listed(tab) == ["A 3,810 g: Your left bed", "B 510 g: Mrs Okafor"]
+  cut(tab, leaving_two_crumbs)
+  expect homes_listed(tab)[2] == "C 510 g: Dr Lindqvist"
 }
 
 // The model below keeps just the picks that stand, and drops each one as soon as it's over.
@@ -128,7 +128,7 @@ fn Model.sprouting(self) -> List<Int> {
   List.filled_by(@pieces.size, i => i).filter(i => @pieces[i].sprouts)
 }
 
-fn Model.rows(self) -> List<Text> {
+fn Model.homes_listed(self) -> List<Text> {
   @sprouting().map(i => "{piece_letter(i)} {weight(@pieces[i].grams)}: {home_name(@homes.plan[i])}")
 }
 
@@ -146,8 +146,8 @@ fn aim_at_random(tab: BrowserTab, model: Model, edit rng: Rng) -> Model? {
   from = piece.crown.middle().plus(piece.offset)
   to = from.plus(Point { x: 30, y: rng.between(-40, 40) })
   next = try model.after(Stroke { from, to })
-  draw(tab, F64(from.x), F64(from.y), F64(to.x), F64(to.y))
-  expect rows(tab) == next.rows()
+  draw(tab, Stroke { from, to })
+  expect homes_listed(tab) == next.homes_listed()
   is_dropped = rng.chance(0.4)
   if is_dropped { tab.press("escape") }
   tab.pointer_up()
@@ -171,6 +171,6 @@ test "over any run of picks, cuts and undoing, the rows go by just the picks tha
       pick_at_random(tab, edit model, edit rng)
     }
 
-    if model.division.cuts > 0 { expect rows(tab) == model.rows() }
+    if model.division.cuts > 0 { expect homes_listed(tab) == model.homes_listed() }
   }
 }

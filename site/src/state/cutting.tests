@@ -1,7 +1,7 @@
 import json
 import random
 import test_tabs { BrowserTab, css, open_tab }
-import ../page_helpers { lift_slab }
+import ../page_helpers { home_of, lift_slab, pick, press_keys, slab_cut_by_keys }
 import ../rules/game { Game }
 import ../rules/helpers { game_with, settled, slab }
 import ../rules/plant { Plant }
@@ -9,38 +9,28 @@ import ../rules/seasons { pass_year }
 
 with test_tabs
 
-fn steer(tab: BrowserTab, keys: Str) {
-  for key in keys.words() { tab.press_in(css("#mat"), key) }
-}
-
-// This leaves the spade on the bottom right quarter, which has no bud, where a cut makes no crumb.
-fn quartered_by_keys() -> BrowserTab {
-  tab = lift_slab()
-  steer(tab, "enter down down enter up up left left left")
-  steer(tab, "enter right right right right right right enter down down right right")
-  tab
-}
-
 // Cutting the budless quarter changes the other three's letters, but not their order.
-fn home_field(tab: BrowserTab, rank: Int) -> Text {
-  "Home for piece {tab.texts(css(".piece-list .sprouts .letter"))[rank]}"
+fn sprouting_letter(tab: BrowserTab, rank: Int) -> Text {
+  tab.texts(css(".piece-list .sprouts .letter"))[rank]
 }
 
 test "a piece goes where you last sent it, until you give that home to another or undo that far" {
   set_time_limit(2m)
   var rng = random.new(each(1, 2, 3)), chosen = Map<Int, Text>(), before_cut = Map<Int, Text>()
-  tab = quartered_by_keys()
+  tab = slab_cut_by_keys()
   for _ in 0..30 {
     if rng.chance(0.7) {
       rank = rng.below(3)
-      field = home_field(tab, rank)
-      others = tab.texts(css("[aria-label='{field}'] option")).filter(it => it != tab.value(field))
+      letter = sprouting_letter(tab, rank)
+      options = tab.texts(css("[aria-label='Home for piece {letter}'] option"))
+      others = options.filter(it => it != home_of(tab, letter))
       home = rng.choice(others) else panic("there's always another home")
-      tab.type(field, home)
+      pick(tab, letter, home)
       chosen.retain((_, other) => other != home or home == "Compost")
       chosen[rank] = home
     } else if tab.count(css(".piece")) == 4 {
-      steer(tab, "enter down down enter up up")
+      tab.focus(css("#mat"))
+      press_keys(tab, "enter down down enter up up")
       expect tab.count(css(".piece")) == 5
       before_cut = chosen
     } else {
@@ -48,12 +38,12 @@ test "a piece goes where you last sent it, until you give that home to another o
       chosen = before_cut
     }
 
-    for rank, home in chosen { expect tab.value(home_field(tab, rank)) == home }
+    for rank, home in chosen { expect home_of(tab, sprouting_letter(tab, rank)) == home }
   }
 }
 
 test "a pie in another tab doesn't undo your cuts" {
-  tab = quartered_by_keys()
+  tab = slab_cut_by_keys()
   open_tab("/").click("Bake a pie for Mrs Okafor")
   expect tab.texts(css("header dd"))[2] == "0" and tab.count(css(".piece")) == 4
 }
@@ -86,8 +76,8 @@ fn slab_game_after(move: Elsewhere) -> Game {
 test "cuts outlast another tab's move just if the crown does, and can then be planted" {
   set_time_limit(2m)
   move = each(Elsewhere.all)
-  tab = quartered_by_keys()
-  tab.type("Home for piece A", "Your right bed")
+  tab = slab_cut_by_keys()
+  pick(tab, "A", "Your right bed")
   tab.store(:local, "rhubarb", json.encode(slab_game_after(move)))
   expect tab.count(css(".piece")) == if move.spares_the_crown { 4 } else { 0 }
   if not move.spares_the_crown { return }
@@ -98,8 +88,8 @@ test "cuts outlast another tab's move just if the crown does, and can then be pl
 test "a plan that a sleeping tab has made too late is refused, but its cuts are kept" {
   set_time_limit(2m)
   move = each(Elsewhere.gift, :bed_filled)
-  tab = quartered_by_keys()
-  tab.type("Home for piece A", "Your right bed")
+  tab = slab_cut_by_keys()
+  pick(tab, "A", "Your right bed")
   tab.store(:local, "rhubarb", json.encode(slab_game_after(move)), is_heard: false)
   tab.click("Plant the pieces")
   expect tab.is_visible("The garden changed in another tab, so nothing was planted.")
@@ -109,14 +99,14 @@ test "a plan that a sleeping tab has made too late is refused, but its cuts are 
 }
 
 test "a sleeping tab learns that its crown has gone when it tries to plant" {
-  tab = quartered_by_keys()
+  tab = slab_cut_by_keys()
   tab.store(:local, "rhubarb", json.encode(slab_game_after(:year)), is_heard: false)
   tab.click("Plant the pieces")
   expect tab.texts(css(".bed h3")) == ["Bare soil", "Growing, 2,400 g", "Bare soil"]
 }
 
 test "a sleeping tab's plan that's still fair is planted, with no word of trouble" {
-  tab = quartered_by_keys()
+  tab = slab_cut_by_keys()
   tab.store(:local, "rhubarb", json.encode(slab_game_after(:pie)), is_heard: false)
   tab.click("Plant the pieces")
   expect tab.texts(css("header dd")) == ["1987", "2 of 15", "0"] and tab.count(css(".toast")) == 0
@@ -132,7 +122,7 @@ test "the browser asks before you leave, just while there are cuts to lose" {
   )
 
   tab = lift_slab()
-  steer(tab, keys)
+  press_keys(tab, keys)
   tab.click(button)
   tab.reload()
   expect tab.browser_messages().has("Leave site?") == asks

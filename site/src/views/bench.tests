@@ -1,11 +1,11 @@
 import test_tabs { BrowserTab, css, wait }
-import ../page_helpers { cut, draw, lift_heirloom, lift_slab, pixel_of, quarter }
+import ../page_helpers {
+  across_heirloom, aslant_heirloom, cut, down_heirloom, down_slab, draw, hint_of,
+  is_plant_button_in_view, lift_heirloom, lift_slab, line, pixel_of, press_keys, quarter,
+  quartered_slab, through_slabs_bud, weights,
+}
 
 with test_tabs
-
-fn weights(tab: BrowserTab) -> List<Text> { tab.texts(css(".piece-list strong")) }
-
-fn hint_of(tab: BrowserTab) -> Text { tab.texts(css("#mat-hint"))[0] }
 
 test "two cuts make four pieces, each described and drawn" {
   tab = lift_slab()
@@ -22,7 +22,7 @@ test "two cuts make four pieces, each described and drawn" {
 
 test "a bud on the line is marked while aiming, and destroyed by the cut" {
   tab = lift_slab()
-  draw(tab, 35.0, -50.0, 35.0, 200.0)
+  draw(tab, through_slabs_bud)
   expect tab.count(css(".doomed")) == 1 and weights(tab) == ["1,400 g", "200 g"]
   expect tab.count(css(".piece")) == 1 and tab.is_visible("3 cuts left")
   tab.pointer_up()
@@ -33,36 +33,35 @@ test "a bud on the line is marked while aiming, and destroyed by the cut" {
 
 test "a piece that's short of root says by how much" {
   tab = lift_slab()
-  cut(tab, 235.0, -50.0, 235.0, 200.0)
-  cut(tab, 400.0, 93.0, 275.0, 93.0)
+  cut(tab, line(235, -50, 235, 200))
+  cut(tab, line(400, 93, 275, 93))
   expect tab.texts(css(".verdict")) == ["No living bud", "Needs 80 g more root"]
 }
 
 test "a click or a miss costs no cut" {
   tab = lift_slab()
-  cut(tab, 155.0, 70.0, 157.0, 72.0)
+  cut(tab, line(155, 70, 157, 72))
   expect hint_of(tab) == "Hold and drag, to draw a longer line."
-  cut(tab, 0.0, -80.0, 300.0, -60.0)
+  cut(tab, line(0, -80, 300, -60))
   expect hint_of(tab) == "That line didn't part anything, so it cost no cut."
   expect tab.is_visible("3 cuts left") and tab.is_disabled("Undo cut")
 }
 
 test "a fourth cut is refused until one is undone" {
-  tab = lift_slab()
-  quarter(tab)
-  cut(tab, 60.0, -60.0, 60.0, 30.0)
-  cut(tab, 250.0, -60.0, 250.0, 30.0)
+  tab = quartered_slab()
+  cut(tab, line(60, -60, 60, 30))
+  cut(tab, line(250, -60, 250, 30))
   expect weights(tab).size == 5 and tab.is_visible("0 cuts left")
   expect hint_of(tab) == "That's all your cuts. Undo one to try another line."
   tab.click("Undo cut")
   expect weights(tab).size == 4
-  cut(tab, 250.0, -60.0, 250.0, 30.0)
+  cut(tab, line(250, -60, 250, 30))
   expect weights(tab).size == 5
 }
 
 test "Escape drops the line, and letting go then does nothing" {
   tab = lift_slab()
-  draw(tab, 155.0, -50.0, 155.0, 200.0)
+  draw(tab, down_slab)
   tab.press("escape")
   tab.pointer_up()
   expect weights(tab) == ["1,600 g"] and tab.count(css(".stroke")) == 0
@@ -70,7 +69,7 @@ test "Escape drops the line, and letting go then does nothing" {
 
 test "a second finger is ignored, and an interrupted touch cuts nothing" {
   tab = lift_slab()
-  (top, bottom) = (pixel_of(tab, 155.0, -50.0), pixel_of(tab, 155.0, 200.0))
+  (top, bottom) = (pixel_of(tab, down_slab.from), pixel_of(tab, down_slab.to))
   tab.finger_down(css("#mat"), top.0, top.1)
   tab.finger_move(css("#mat"), bottom.0, bottom.1)
   tab.finger_down(css("#mat"), 20.0, 20.0, finger: 2)
@@ -83,13 +82,13 @@ test "a second finger is ignored, and an interrupted touch cuts nothing" {
 test "the hint speaks of Escape to the mouse and the keys, but not to a finger" {
   set_time_limit(2m)
   tab = lift_heirloom()
-  (top, bottom) = (pixel_of(tab, 20.0, -200.0), pixel_of(tab, 20.0, 250.0))
+  (top, bottom) = (pixel_of(tab, down_heirloom.from), pixel_of(tab, down_heirloom.to))
   for is_mouse_next in [true, false] {
     tab.finger_down(css("#mat"), top.0, top.1)
     tab.finger_move(css("#mat"), bottom.0, bottom.1)
     expect hint_of(tab) == "A bud on the line will be destroyed."
     tab.cancel_touch()
-    if is_mouse_next { draw(tab, 20.0, -200.0, 20.0, 250.0) } else { tab.press("enter") }
+    if is_mouse_next { draw(tab, down_heirloom) } else { tab.press("enter") }
     expect hint_of(tab) == "A bud on the line will be destroyed. Escape cancels."
     tab.press("escape")
     if is_mouse_next { tab.pointer_up() }
@@ -98,13 +97,12 @@ test "the hint speaks of Escape to the mouse and the keys, but not to a finger" 
 
 test "a cut can be made with the keys alone" {
   tab = lift_slab()
-  for key in ["up", "up", "enter", "down", "down", "down", "enter"] { tab.press(key) }
+  press_keys(tab, "up up enter down down down enter")
   expect weights(tab) == ["800 g", "800 g"] and tab.is_visible("2 cuts left")
 }
 
 test "a crown that's put back is whole when it's lifted again" {
-  tab = lift_slab()
-  quarter(tab)
+  tab = quartered_slab()
   tab.click("Put it back")
   expect tab.is_focused("Lift the middle bed")
   tab.click("Lift the middle bed")
@@ -115,16 +113,11 @@ fn heirloom_in_six(width: Int, height: Int) -> BrowserTab {
   tab = lift_heirloom()
   tab.resize(width, height)
   tab.set_reduced_motion(true)
-  cut(tab, 20.0, -200.0, 20.0, 250.0)
-  cut(tab, -220.0, 30.0, 260.0, 40.0)
-  cut(tab, -150.0, 200.0, 200.0, -100.0)
+  cut(tab, down_heirloom)
+  cut(tab, across_heirloom)
+  cut(tab, aslant_heirloom)
   expect weights(tab).size == 6 and tab.count(css(".swept")) == 0
   tab
-}
-
-fn is_button_in_view(tab: BrowserTab, height: Int) -> Bool {
-  button = tab.bounding_box("Plant the pieces")
-  button.y >= 0.0 and button.y + button.height <= F64(height)
 }
 
 // Whether all of it is in the window, and above the strip that holds the button.
@@ -143,7 +136,7 @@ test "beside the mat, the button stays in view while the wheel reaches each of s
   tab = heirloom_in_six(width, height)
   var unread: List<Int> = [1, 2, 3, 4, 5, 6]
   for _ in 0..4 {
-    expect is_button_in_view(tab, height)
+    expect is_plant_button_in_view(tab, height)
     unread = unread_rows(tab, unread)
     tab.scroll_by(css(".finish"), 0.0, 200.0)
     wait(1s)
@@ -159,7 +152,7 @@ test "the Tab key reaches each of six rows, and the button never hides the one w
   var unread: List<Int> = [1, 2, 3, 4, 5, 6]
   for _ in 0..=tab.count(css(".piece-list :is(select, button)")) {
     tab.press("tab")
-    expect is_button_in_view(tab, height)
+    expect is_plant_button_in_view(tab, height)
     expect tab.is_focused("Plant the pieces") or can_be_read(tab, ".piece-list li:focus-within")
     unread = unread_rows(tab, unread)
   }
@@ -170,8 +163,8 @@ test "the Tab key reaches each of six rows, and the button never hides the one w
 test "the button stays in view in a window that's shorter than the mat" {
   tab = lift_heirloom()
   tab.resize(1000, 300)
-  expect is_button_in_view(tab, 300)
+  expect is_plant_button_in_view(tab, 300)
   tab.scroll_by(css(".finish"), 0.0, 1000.0)
   wait(1s)
-  expect is_button_in_view(tab, 300)
+  expect is_plant_button_in_view(tab, 300)
 }

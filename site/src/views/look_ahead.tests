@@ -1,6 +1,9 @@
 import json
 import test_tabs { BrowserTab, css, open_tab }
-import ../page_helpers { cut, draw, lift_from, lift_slab, open_game, quarter, quartered_heirloom }
+import ../page_helpers {
+  across_slabs_left_half, cut, down_slab, draw, heirloom_cut_by_keys, home_of, lift_from, lift_slab,
+  line, open_game, pick, press_keys, quartered_slab, weights,
+}
 import ../rules/game { Game }
 import ../rules/helpers { game_with, overgrown, slab }
 
@@ -71,11 +74,11 @@ fn shown(tab: BrowserTab, rank: Int) -> (List<Text?>, List<Text>) {
 
 test "a piece grows in your bed into just what was shown, with a reload each year" {
   set_time_limit(2m)
-  tab = quartered_heirloom()
+  tab = heirloom_cut_by_keys()
   tab.click("Look ahead at piece A")
   springs = [shown(tab, 1), shown(tab, 2), shown(tab, 3)]
   tab.click("Close")
-  tab.type("Home for piece A", "Your middle bed")
+  pick(tab, "A", "Your middle bed")
   tab.click("Plant the pieces")
   for (picture, figures) in springs {
     [year, grams, buds, wood, rot, stalks] = figures else panic("a figure is missing")
@@ -95,7 +98,7 @@ test "a piece grows in your bed into just what was shown, with a reload each yea
 
 test "each row says whether its piece will thrive, by the figures of its second spring" {
   set_time_limit(2m)
-  tab = quartered_heirloom()
+  tab = heirloom_cut_by_keys()
   expect tab.texts(css(".outlook")) == [
     "Falls short in 1989: too much rot (300 g)",
     "Will thrive",
@@ -115,7 +118,7 @@ test "a piece that won't survive the winter says so in its row, and has no pictu
   // Its only bud is on root that's about to turn to wood, and it's too large to put on more.
   row = "5 ".repeat(20) + "\n " + "5 ".repeat(20) + "\n"
   tab = lift_from(Game { ..game_with("5*" + row[2..] + row.repeat(12)), year: 1990 })
-  cut(tab, 375.0, -50.0, 375.0, 480.0)
+  cut(tab, line(375, -50, 375, 480))
   expect tab.texts(css(".outlook")) == ["Dies in 1991"]
   tab.click("Look ahead at piece B")
   expect tab.texts(css(".death")) == ["It dies in 1991, of age and rot."]
@@ -124,9 +127,9 @@ test "a piece that won't survive the winter says so in its row, and has no pictu
 
 test "while you aim, only the pieces that the line would change wait for their outlook" {
   tab = lift_slab()
-  cut(tab, 155.0, -50.0, 155.0, 200.0)
+  cut(tab, down_slab)
   right_half = tab.texts(css(".future"))[0]
-  draw(tab, -80.0, 76.0, 60.0, 76.0)
+  draw(tab, across_slabs_left_half)
   waiting = "Finish the cut to see how it will do."
   expect tab.texts(css(".future")) == [right_half, waiting, waiting]
   tab.pointer_up()
@@ -135,24 +138,23 @@ test "while you aim, only the pieces that the line would change wait for their o
 
 test "looking ahead by keyboard changes no cut, pick or save, and gives the focus back" {
   set_time_limit(2m)
-  tab = lift_slab()
-  quarter(tab)
-  tab.type("Home for piece A", "Your right bed")
+  tab = quartered_slab()
+  pick(tab, "A", "Your right bed")
   expect tab.is_visible("Look ahead at piece C") and not tab.is_visible("Look ahead at piece B")
   (rows, save) = (tab.texts(css(".piece-list li")), tab.stored(:local, "rhubarb"))
   tab.press_in("Home for piece A", "tab")
   tab.press("enter")
   expect tab.is_visible("Looking ahead: piece A")
-  for key in each("escape", "tab enter").words() { tab.press(key) }
+  press_keys(tab, each("escape", "tab enter"))
   expect tab.count(css("dialog")) == 0 and tab.is_focused("Look ahead at piece A")
   expect tab.texts(css(".piece-list li")) == rows and tab.stored(:local, "rhubarb") == save
-  expect tab.value("Home for piece A") == "Your right bed"
+  expect home_of(tab, "A") == "Your right bed"
   tab.press_in("Undo cut", "enter")
-  expect tab.texts(css(".piece-list strong")) == ["800 g", "800 g"]
+  expect weights(tab) == ["800 g", "800 g"]
 }
 
 test "the rows, and a piece's three springs, fit a phone" {
-  tab = quartered_heirloom()
+  tab = heirloom_cut_by_keys()
   tab.resize(320, 640)
   expect not tab.overflows_horizontally(css("html"))
   tab.click("Look ahead at piece C")
@@ -166,13 +168,13 @@ test "a piece grows next door into just what was shown, and wins just if its row
     ("B", "won a rosette at the show"),
   )
 
-  tab = quartered_heirloom()
+  tab = heirloom_cut_by_keys()
   tab.click("Look ahead at piece {letter}")
   (picture, _) = shown(tab, 1)
   tab.click("Close")
-  tab.type("Home for piece C", "Compost")
-  tab.type("Home for piece D", "Your right bed")
-  tab.type("Home for piece {letter}", "Mrs Okafor")
+  pick(tab, "C", "Compost")
+  pick(tab, "D", "Your right bed")
+  pick(tab, letter, "Mrs Okafor")
   tab.click("Plant the pieces")
   tab.click("Bake a pie for Mrs Okafor")
   tab.click("On to 1988")

@@ -1,14 +1,15 @@
 import test_tabs { BrowserTab, css, wait }
-import ../page_helpers { cut, draw, lift_from, lift_slab, pixel_of }
+import ../page_helpers { cut, down_slab, draw, lift_from, lift_slab, line, pixel_of, press_keys }
 import ../rules/helpers { game_with }
+import ../rules/lattice { Point }
 
 with test_tabs
 
 // Whether the middle of what's drawn is within half a cell of this place on the mat.
-fn is_drawn_at(tab: BrowserTab, target: Str, x: F64, y: F64) -> Bool {
+fn is_drawn_at(tab: BrowserTab, target: Str, x: Int, y: Int) -> Bool {
   (mat, box) = (tab.bounding_box(css(".pieces")), tab.bounding_box(target))
-  (across, down) = pixel_of(tab, x, y)
-  half_a_cell = pixel_of(tab, x + 10.0, y).0 - across
+  (across, down) = pixel_of(tab, Point { x, y })
+  half_a_cell = pixel_of(tab, Point { x: x + 10, y }).0 - across
   (box.x + box.width / 2.0 - mat.x - across).hypot(box.y + box.height / 2.0 - mat.y - down)
     < half_a_cell
 }
@@ -17,36 +18,36 @@ fn is_drawn_at(tab: BrowserTab, target: Str, x: F64, y: F64) -> Bool {
 fn halved_slab() -> BrowserTab {
   tab = lift_slab()
   tab.set_reduced_motion(true)
-  cut(tab, 155.0, -50.0, 155.0, 200.0)
+  cut(tab, down_slab)
   wait(1s)
   tab
 }
 
 test "rot, wood and buds are drawn where they are, on the pieces that have them" {
   tab = halved_slab()
-  expect is_drawn_at(tab, css(".piece:first-child .rot"), 310.0, 0.0)
-  expect is_drawn_at(tab, css(".piece:last-child .wood"), -10.0, 153.0)
-  expect is_drawn_at(tab, css(".bud-dead .collar"), 250.0, 119.0)
+  expect is_drawn_at(tab, css(".piece:first-child .rot"), 310, 0)
+  expect is_drawn_at(tab, css(".piece:last-child .wood"), -10, 153)
+  expect is_drawn_at(tab, css(".bud-dead .collar"), 250, 119)
 }
 
 test "each letter is on its own piece" {
   tab = halved_slab()
-  expect is_drawn_at(tab, css(".tag", text: "A"), 260.0, 68.0)
-  expect is_drawn_at(tab, css(".tag", text: "B"), 60.0, 68.0)
+  expect is_drawn_at(tab, css(".tag", text: "A"), 260, 68)
+  expect is_drawn_at(tab, css(".tag", text: "B"), 60, 68)
 }
 
 test "the preview shows the whole cut, the bud that it will take, and then the stump" {
   tab = halved_slab()
-  draw(tab, 200.0, 119.0, 230.0, 119.0)
-  expect is_drawn_at(tab, css(".reach"), 255.0, 119.0)
-  expect is_drawn_at(tab, css(".doomed"), 250.0, 119.0)
+  draw(tab, line(200, 119, 230, 119))
+  expect is_drawn_at(tab, css(".reach"), 255, 119)
+  expect is_drawn_at(tab, css(".doomed"), 250, 119)
   tab.pointer_up()
   expect tab.count(css(".stump")) == 1 and tab.count(css(".bud-dead")) == 0
 }
 
 test "there's a cross for each living bud that's destroyed, and none for a dead one" {
   tab = lift_slab()
-  cut(tab, -50.0, 119.0, 360.0, 119.0)
+  cut(tab, line(-50, 119, 360, 119))
   expect tab.has_text(css(".tally"), "3 kept, 1 destroyed")
   expect tab.count(css(".scar")) == 1 and tab.count(css(".stump")) == 1
 }
@@ -56,11 +57,7 @@ test "in a small window, a drag that's aimed clear of the buds spares them" {
   tab.resize(1024, 768)
 
   // This passes 18 below three buds, whose radius is 15.
-  (from, to) = (pixel_of(tab, -50.0, 52.0), pixel_of(tab, 360.0, 52.0))
-  tab.point_at(css("#mat"), from.0, from.1)
-  tab.pointer_down()
-  tab.point_at(css("#mat"), to.0, to.1)
-  tab.pointer_up()
+  cut(tab, line(-50, 52, 360, 52))
   expect tab.count(css(".piece")) == 2 and tab.count(css(".scar")) == 0
 }
 
@@ -84,7 +81,7 @@ test "the mat keeps its place and size, whatever is said around it" {
   ]
 
   for keys in steps {
-    for key in keys.words() { tab.press(key) }
+    press_keys(tab, keys)
     expect tab.bounding_box(css("#mat")) == mat
   }
 
@@ -96,11 +93,11 @@ test "a cut face shows the root, wood and rot that the spade went through" {
   row = "1*1 1 1 1 1 = = 1 1 # # 1 1 1 1"
   tab = lift_from(game_with("{row}\n {row}\n".repeat(3)))
   tab.set_reduced_motion(true)
-  cut(tab, -50.0, 42.0, 360.0, 42.0)
+  cut(tab, line(-50, 42, 360, 42))
   wait(1s)
 
   // The top half comes first. It has moved up by 6, and its wall hangs 13 below the line.
-  expect is_drawn_at(tab, css(".piece:first-child .cut-wood"), 130.0, 42.0)
-  expect is_drawn_at(tab, css(".piece:first-child .cut-rot"), 210.0, 42.0)
-  expect is_drawn_at(tab, css(".piece:first-child .cut-root"), 150.0, 42.0)
+  expect is_drawn_at(tab, css(".piece:first-child .cut-wood"), 130, 42)
+  expect is_drawn_at(tab, css(".piece:first-child .cut-rot"), 210, 42)
+  expect is_drawn_at(tab, css(".piece:first-child .cut-root"), 150, 42)
 }

@@ -1,19 +1,12 @@
 import test_tabs { BrowserTab, css, open_tab }
-import ../page_helpers { cut, lift_from, lift_slab, quarter, quartered_heirloom }
+import ../page_helpers {
+  across_slabs_left_half, cut, down_slab, heirloom_cut_by_keys, home_of, lift_from, lift_slab, pick,
+  quarter, quartered_slab, slab_homes,
+}
 import ../rules/game { Game }
 import ../rules/helpers { game_with, settled, slab }
 
 with test_tabs
-
-fn homes(tab: BrowserTab) -> List<Text> {
-  ["A", "C", "D"].map(letter => tab.value("Home for piece {letter}"))
-}
-
-fn quartered_slab() -> BrowserTab {
-  tab = lift_slab()
-  quarter(tab)
-  tab
-}
 
 test "there's nothing to plant before the first cut" {
   tab = lift_slab()
@@ -23,9 +16,9 @@ test "there's nothing to plant before the first cut" {
 
 test "pieces go where the list says, and the garden shows it after a reload" {
   tab = quartered_slab()
-  tab.type("Home for piece A", "Your right bed")
-  tab.type("Home for piece C", "Dr Lindqvist")
-  tab.type("Home for piece D", "Wren")
+  pick(tab, "A", "Your right bed")
+  pick(tab, "C", "Dr Lindqvist")
+  pick(tab, "D", "Wren")
   expect tab.texts(css(".is-met strong")) == ["Wren", "Dr Lindqvist"]
   expect tab.texts(css(".is-met b")) == ["Gets D", "Gets C"]
   tab.click("Plant the pieces")
@@ -47,41 +40,41 @@ test "a piece is offered only to those that it suits" {
 
 test "sending a piece to a home that's taken swaps the two" {
   tab = quartered_slab()
-  expect homes(tab) == ["Your middle bed", "Mrs Okafor", "Wren"]
-  tab.type("Home for piece A", "Wren")
-  expect homes(tab) == ["Wren", "Mrs Okafor", "Your middle bed"]
+  expect slab_homes(tab) == ["Your middle bed", "Mrs Okafor", "Wren"]
+  pick(tab, "A", "Wren")
+  expect slab_homes(tab) == ["Wren", "Mrs Okafor", "Your middle bed"]
 }
 
 test "a piece that loses its home isn't composted while another is free" {
   tab = lift_from(Game { ..game_with(slab), wanting_plants: [:lindqvist] })
   quarter(tab)
-  expect homes(tab) == ["Your middle bed", "Your left bed", "Dr Lindqvist"]
+  expect slab_homes(tab) == ["Your middle bed", "Your left bed", "Dr Lindqvist"]
 
   // A has rot in it, so it can't go to Dr Lindqvist in D's place.
-  tab.type("Home for piece D", "Your middle bed")
-  expect homes(tab) == ["Your right bed", "Your left bed", "Your middle bed"]
+  pick(tab, "D", "Your middle bed")
+  expect slab_homes(tab) == ["Your right bed", "Your left bed", "Your middle bed"]
 }
 
 test "a home that you chose outlasts a cut to another piece" {
   tab = lift_slab()
-  cut(tab, 155.0, -50.0, 155.0, 200.0)
-  tab.type("Home for piece A", "Your right bed")
-  cut(tab, -80.0, 76.0, 60.0, 76.0)
-  expect tab.count(css(".piece")) == 3 and tab.value("Home for piece A") == "Your right bed"
+  cut(tab, down_slab)
+  pick(tab, "A", "Your right bed")
+  cut(tab, across_slabs_left_half)
+  expect tab.count(css(".piece")) == 3 and home_of(tab, "A") == "Your right bed"
 }
 
 test "arrowing past another piece's home doesn't move that piece" {
   tab = quartered_slab()
   for _ in 0..5 { tab.press_in("Home for piece C", "down") }
-  expect homes(tab) == ["Your middle bed", "Your right bed", "Wren"]
+  expect slab_homes(tab) == ["Your middle bed", "Your right bed", "Wren"]
 }
 
 test "keeping nothing for yourself has to be confirmed" {
   tab = quartered_slab()
-  tab.type("Home for piece A", "Compost")
+  pick(tab, "A", "Compost")
   tab.click("Plant the pieces")
   tab.click("Cancel")
-  expect homes(tab) == ["Compost", "Mrs Okafor", "Wren"]
+  expect slab_homes(tab) == ["Compost", "Mrs Okafor", "Wren"]
   tab.click("Plant the pieces")
   tab.click("Keep none")
   expect tab.has_text(css("#advice"), "Your beds are bare")
@@ -91,14 +84,14 @@ test "a crown can't be divided in two tabs at once" {
   first = quartered_slab()
   second = open_tab("/")
   second.click("Lift the middle bed")
-  cut(second, 155.0, -50.0, 155.0, 200.0)
+  cut(second, down_slab)
   first.click("Plant the pieces")
   expect second.is_visible("The garden changed in another tab, so the crown was put back.")
   expect second.texts(css(".bed h3")) == ["Bare soil", "Just in, 400 g", "Bare soil"]
 }
 
 fn compost_everything(tab: BrowserTab) {
-  for letter in ["A", "C", "D"] { tab.type("Home for piece {letter}", "Compost") }
+  for letter in ["A", "C", "D"] { pick(tab, letter, "Compost") }
   tab.click("Plant the pieces")
 }
 
@@ -135,7 +128,7 @@ test "after the last plant is composted, the keys still lead on" {
 }
 
 test "a weight stays on one line with its noun, even on a small phone" {
-  tab = quartered_heirloom()
+  tab = heirloom_cut_by_keys()
   tab.resize(320, 640)
   one_line = tab.bounding_box(css(".piece-list li:first-child strong")).height
   for words in ["180 g wood", "390 g wood", "140 g wood", "150 g rot", "100 g rot"] {
