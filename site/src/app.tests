@@ -1,6 +1,6 @@
 import json
 import test_tabs { css, open_tab, role, wait }
-import ./page_helpers { cut, down_slab, lift_slab, open_game, through_slabs_bud }
+import ./page_tests/page_helpers { cut, down_slab, open_game }
 import ./rules/game { Game }
 import ./rules/helpers { doomed, game_with, settled, slab }
 import ./rules/village { Neighbor }
@@ -17,13 +17,6 @@ test "the first visit has a crown to lift, and notes on what to do" {
   tab.click("Back to the garden")
   tab.click("Lift the middle bed")
   expect tab.is_visible("3 cuts left")
-}
-
-test "the diary tells of a division" {
-  tab = lift_slab()
-  cut(tab, through_slabs_bud)
-  tab.click("Plant the pieces")
-  expect tab.has_text(css(".diary"), "You cut a crown into 2 pieces, and lost 1 bud.")
 }
 
 test "what the neighbors do is announced, and written down" {

@@ -1,6 +1,6 @@
 import json
 import test_tabs { BrowserTab, css }
-import ./page_helpers { lift_slab, open_game, press_keys }
+import ./page_tests/page_helpers { lift_slab, open_game, press_keys }
 import ./rules/game { Game }
 import ./rules/helpers { doomed, game_with, slab }
 

@@ -1,5 +1,7 @@
 import test_tabs { BrowserTab, css, open_tab }
-import ./page_helpers { across_heirloom, aslant_heirloom, cut, down_heirloom, open_game, pick }
+import ./page_tests/page_helpers {
+  across_heirloom, aslant_heirloom, cut, down_heirloom, open_game, pick,
+}
 import ./rules/game { Game }
 import ./rules/helpers { doomed, game_with, settled, slab }
 import ./rules/seasons

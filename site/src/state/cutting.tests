@@ -1,46 +1,12 @@
 import json
-import random
 import test_tabs { BrowserTab, css, open_tab }
-import ../page_helpers { home_of, lift_slab, pick, press_keys, slab_cut_by_keys }
+import ../page_tests/page_helpers { lift_slab, pick, press_keys, slab_cut_by_keys }
 import ../rules/game { Game }
 import ../rules/helpers { game_with, settled, slab }
 import ../rules/plant { Plant }
 import ../rules/seasons { pass_year }
 
 with test_tabs
-
-// Cutting the budless quarter changes the other three's letters, but not their order.
-fn sprouting_letter(tab: BrowserTab, rank: Int) -> Text {
-  tab.texts(css(".piece-list .sprouts .letter"))[rank]
-}
-
-test "a piece goes where you last sent it, until you give that home to another or undo that far" {
-  set_time_limit(2m)
-  var rng = random.new(each(1, 2, 3)), chosen = Map<Int, Text>(), before_cut = Map<Int, Text>()
-  tab = slab_cut_by_keys()
-  for _ in 0..30 {
-    if rng.chance(0.7) {
-      rank = rng.below(3)
-      letter = sprouting_letter(tab, rank)
-      options = tab.texts(css("[aria-label='Home for piece {letter}'] option"))
-      others = options.filter(it => it != home_of(tab, letter))
-      home = rng.choice(others) else panic("there's always another home")
-      pick(tab, letter, home)
-      chosen.retain((_, other) => other != home or home == "Compost")
-      chosen[rank] = home
-    } else if tab.count(css(".piece")) == 4 {
-      tab.focus(css("#mat"))
-      press_keys(tab, "enter down down enter up up")
-      expect tab.count(css(".piece")) == 5
-      before_cut = chosen
-    } else {
-      tab.click("Undo cut")
-      chosen = before_cut
-    }
-
-    for rank, home in chosen { expect home_of(tab, sprouting_letter(tab, rank)) == home }
-  }
-}
 
 test "a pie in another tab doesn't undo your cuts" {
   tab = slab_cut_by_keys()

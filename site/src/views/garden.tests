@@ -1,5 +1,5 @@
 import test_tabs { css }
-import ../page_helpers { open_game }
+import ../page_tests/page_helpers { open_game }
 import ../rules/helpers { game_with, slab }
 
 with test_tabs

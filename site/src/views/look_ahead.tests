@@ -1,6 +1,6 @@
 import json
 import test_tabs { BrowserTab, css, open_tab }
-import ../page_helpers {
+import ../page_tests/page_helpers {
   across_slabs_left_half, cut, down_slab, draw, heirloom_cut_by_keys, home_of, lift_from, lift_slab,
   line, open_game, pick, press_keys, quartered_slab, weights,
 }

@@ -1,19 +1,72 @@
+// Picking homes for the pieces, and what cuts and undoing do to those picks.
 import random { Rng }
 import test_tabs { BrowserTab, css }
+import ../rules/blade { Stroke }
+import ../rules/crown { Crown }
+import ../rules/division { Division }
+import ../rules/game { Game }
+import ../rules/helpers { game_with, slab }
+import ../rules/lattice { Point }
+import ../rules/replanting { Home, homes_for, redirect, suggest_homes }
+import ../rules/wishes { Appraisal }
+import ../views/words { home_name, piece_letter, weight }
 import ./page_helpers {
-  aslant_heirloom, cut, draw, heirloom_in_four, home_of, leaving_two_crumbs, lift_heirloom,
-  off_heirlooms_corner, pick,
+  across_slabs_left_half, aslant_heirloom, cut, down_slab, draw, heirloom_in_four, home_of,
+  leaving_two_crumbs, lettered_weights, lift_from, lift_heirloom, lift_slab, off_heirlooms_corner,
+  pick, press_keys, quarter, quartered_slab, slab_cut_by_keys, slab_homes,
 }
-import ./rules/blade { Stroke }
-import ./rules/crown { Crown }
-import ./rules/division { Division }
-import ./rules/game { Game }
-import ./rules/lattice { Point }
-import ./rules/replanting { Home, homes_for, redirect, suggest_homes }
-import ./rules/wishes { Appraisal }
-import ./views/words { home_name, piece_letter, weight }
 
 with test_tabs
+
+test "a piece is offered only to those that it suits" {
+  tab = quartered_slab()
+  expect tab.texts(css(".piece-list li:first-child option"))
+    == ["Mrs Okafor", "Wren", "Your middle bed", "Your left bed", "Your right bed", "Compost"]
+}
+
+test "sending a piece to a home that's taken swaps the two" {
+  tab = quartered_slab()
+  expect slab_homes(tab) == ["Your middle bed", "Mrs Okafor", "Wren"]
+  pick(tab, "A", "Wren")
+  expect slab_homes(tab) == ["Wren", "Mrs Okafor", "Your middle bed"]
+}
+
+test "a piece that loses its home isn't composted while another is free" {
+  tab = lift_from(Game { ..game_with(slab), wanting_plants: [:lindqvist] })
+  quarter(tab)
+  expect slab_homes(tab) == ["Your middle bed", "Your left bed", "Dr Lindqvist"]
+
+  // A has rot in it, so it can't go to Dr Lindqvist in D's place.
+  pick(tab, "D", "Your middle bed")
+  expect slab_homes(tab) == ["Your right bed", "Your left bed", "Your middle bed"]
+}
+
+test "a home that you chose outlasts a cut to another piece" {
+  tab = lift_slab()
+  cut(tab, down_slab)
+  pick(tab, "A", "Your right bed")
+  cut(tab, across_slabs_left_half)
+  expect tab.count(css(".piece")) == 3 and home_of(tab, "A") == "Your right bed"
+}
+
+test "arrowing past another piece's home doesn't move that piece" {
+  tab = quartered_slab()
+  for _ in 0..5 { tab.press_in("Home for piece C", "down") }
+  expect slab_homes(tab) == ["Your middle bed", "Your right bed", "Wren"]
+}
+
+test "a home that you picked outlasts a sweeping, and undoing the cut brings the crumbs back" {
+  set_time_limit(2m)
+  tab = lift_heirloom()
+  cut(tab, off_heirlooms_corner)
+  pick(tab, "B", "Your left bed")
+  before = tab.screen()
+  cut(tab, leaving_two_crumbs)
+  expect lettered_weights(tab)[2] == "C 510 g" and home_of(tab, "C") == "Your left bed"
+  tab.click("Undo cut")
+  expect lettered_weights(tab) == ["A 3,810 g", "B 510 g"] and home_of(tab, "B") == "Your left bed"
+  expect tab.count(css(".swept")) == 0 and tab.screen() == before
+}
 
 // The letter, weight and home of each piece that will sprout.
 fn homes_listed(tab: BrowserTab) -> List<Text> {
@@ -85,6 +138,39 @@ test "undoing a cut brings back the homes from before it, and undoes the picks m
   expect homes_listed(tab) == ["A 3,810 g: Your left bed", "B 510 g: Mrs Okafor"]
   cut(tab, leaving_two_crumbs)
   expect homes_listed(tab)[2] == "C 510 g: Dr Lindqvist"
+}
+
+// Cutting the budless quarter changes the other three's letters, but not their order.
+fn sprouting_letter(tab: BrowserTab, rank: Int) -> Text {
+  tab.texts(css(".piece-list .sprouts .letter"))[rank]
+}
+
+test "a piece goes where you last sent it, until you give that home to another or undo that far" {
+  set_time_limit(2m)
+  var rng = random.new(each(1, 2, 3)), chosen = Map<Int, Text>(), before_cut = Map<Int, Text>()
+  tab = slab_cut_by_keys()
+  for _ in 0..30 {
+    if rng.chance(0.7) {
+      rank = rng.below(3)
+      letter = sprouting_letter(tab, rank)
+      options = tab.texts(css("[aria-label='Home for piece {letter}'] option"))
+      others = options.filter(it => it != home_of(tab, letter))
+      home = rng.choice(others) else panic("there's always another home")
+      pick(tab, letter, home)
+      chosen.retain((_, other) => other != home or home == "Compost")
+      chosen[rank] = home
+    } else if tab.count(css(".piece")) == 4 {
+      tab.focus(css("#mat"))
+      press_keys(tab, "enter down down enter up up")
+      expect tab.count(css(".piece")) == 5
+      before_cut = chosen
+    } else {
+      tab.click("Undo cut")
+      chosen = before_cut
+    }
+
+    for rank, home in chosen { expect home_of(tab, sprouting_letter(tab, rank)) == home }
+  }
 }
 
 // The model below keeps just the picks that stand, and drops each one as soon as it's over.

@@ -1,17 +1,13 @@
+// Sweeping up crumbs, and the tally of living buds.
 import random
 import test_tabs { BrowserTab, css }
+import ../rules/helpers { game_with }
 import ./page_helpers {
-  across_heirloom, cut, draw, home_of, leaving_two_crumbs, lift_from, lift_heirloom, line,
-  off_heirlooms_corner, pick, weights,
+  across_heirloom, cut, draw, home_of, leaving_two_crumbs, lettered_weights, lift_from,
+  lift_heirloom, line, off_heirlooms_corner,
 }
-import ./rules/helpers { game_with }
 
 with test_tabs
-
-fn lettered_weights(tab: BrowserTab) -> List<Text> {
-  (letters, grams) = (tab.texts(css(".letter")), weights(tab))
-  List.filled_by(letters.size, i => "{letters[i]} {grams[i]}")
-}
 
 fn swept(tab: BrowserTab) -> List<Text> { tab.texts(css(".swept")) }
 
@@ -63,19 +59,6 @@ test "crumbs have no letter or row, while you aim or afterward, and the diary le
 
   tab.click("Plant the pieces")
   expect tab.has_text(css(".diary"), "You cut a crown into 3 pieces, and lost 2 buds.")
-}
-
-test "a home that you picked outlasts a sweeping, and undoing the cut brings the crumbs back" {
-  set_time_limit(2m)
-  tab = lift_heirloom()
-  cut(tab, off_heirlooms_corner)
-  pick(tab, "B", "Your left bed")
-  before = tab.screen()
-  cut(tab, leaving_two_crumbs)
-  expect lettered_weights(tab)[2] == "C 510 g" and home_of(tab, "C") == "Your left bed"
-  tab.click("Undo cut")
-  expect lettered_weights(tab) == ["A 3,810 g", "B 510 g"] and home_of(tab, "B") == "Your left bed"
-  expect swept(tab).is_empty() and tab.screen() == before
 }
 
 fn bud_tally(tab: BrowserTab) -> List<Text> { tab.texts(css(".tally span")) }

@@ -1,9 +1,10 @@
+// What the page tests share. Each file beside this one tests one part of playing.
 import json
 import test_tabs { BrowserTab, css, open_blank_tab }
-import ./rules/blade { Stroke }
-import ./rules/game { Game }
-import ./rules/helpers { game_with, slab }
-import ./rules/lattice { Point }
+import ../rules/blade { Stroke }
+import ../rules/game { Game }
+import ../rules/helpers { game_with, slab }
+import ../rules/lattice { Point }
 
 pub fn open_game(game: Game) -> BrowserTab {
   tab = open_blank_tab()
@@ -96,6 +97,12 @@ pub fn quartered_slab() -> BrowserTab {
   tab
 }
 
+// Composts the three pieces of `quartered_slab` that would sprout, and asks to plant.
+pub fn compost_everything(tab: BrowserTab) {
+  for letter in ["A", "C", "D"] { pick(tab, letter, "Compost") }
+  tab.click("Plant the pieces")
+}
+
 // A cut down through the middle, and then one across it.
 const keys_for_a_cross =
   "enter down down enter up up left left left enter right right right right right right enter"
@@ -125,6 +132,11 @@ pub fn heirloom_cut_by_keys() -> BrowserTab {
 pub fn hint_of(tab: BrowserTab) -> Text { tab.texts(css("#mat-hint"))[0] }
 
 pub fn weights(tab: BrowserTab) -> List<Text> { tab.texts(css(".piece-list strong")) }
+
+pub fn lettered_weights(tab: BrowserTab) -> List<Text> {
+  (letters, grams) = (tab.texts(css(".letter")), weights(tab))
+  List.filled_by(letters.size, i => "{letters[i]} {grams[i]}")
+}
 
 pub fn home_of(tab: BrowserTab, letter: Str) -> Text { tab.value("Home for piece {letter}") }
 

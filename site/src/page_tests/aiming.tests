@@ -1,11 +1,102 @@
+// Drawing a line by mouse, finger or keys, and the mat staying still meanwhile.
 import random
 import test_tabs { BrowserTab, css, open_blank_tab, wait }
+import ../rules/lattice { Point }
 import ./page_helpers {
-  across_heirloom, cut, down_heirloom, is_plant_button_in_view, line, pixel_of, press_keys, weights,
+  across_heirloom, cut, down_heirloom, down_slab, draw, hint_of, is_plant_button_in_view,
+  lift_heirloom, lift_slab, line, pixel_of, press_keys, through_slabs_bud, weights,
 }
-import ./rules/lattice { Point }
 
 with test_tabs
+
+test "a bud on the line is marked while aiming, and destroyed by the cut" {
+  tab = lift_slab()
+  draw(tab, through_slabs_bud)
+  expect tab.count(css(".doomed")) == 1 and weights(tab) == ["1,400 g", "200 g"]
+  expect tab.count(css(".piece")) == 1 and tab.is_visible("3 cuts left")
+  tab.pointer_up()
+  expect tab.count(css(".scar")) == 1 and tab.count(css(".bud-living")) == 3
+  expect tab.texts(css(".tally"))
+    == ["Together they weigh 1,600 g, of the 1,600 g you lifted. Living buds: 3 kept, 1 destroyed."]
+}
+
+test "Escape drops the line, and letting go then does nothing" {
+  tab = lift_slab()
+  draw(tab, down_slab)
+  tab.press("escape")
+  tab.pointer_up()
+  expect weights(tab) == ["1,600 g"] and tab.count(css(".stroke")) == 0
+}
+
+test "a second finger is ignored, and an interrupted touch cuts nothing" {
+  tab = lift_slab()
+  (top, bottom) = (pixel_of(tab, down_slab.from), pixel_of(tab, down_slab.to))
+  tab.finger_down(css("#mat"), top.0, top.1)
+  tab.finger_move(css("#mat"), bottom.0, bottom.1)
+  tab.finger_down(css("#mat"), 20.0, 20.0, finger: 2)
+  tab.finger_move(css("#mat"), 40.0, 90.0, finger: 2)
+  expect weights(tab) == ["800 g", "800 g"]
+  tab.cancel_touch()
+  expect weights(tab) == ["1,600 g"] and tab.is_visible("3 cuts left")
+}
+
+test "the hint speaks of Escape to the mouse and the keys, but not to a finger" {
+  set_time_limit(2m)
+  tab = lift_heirloom()
+  (top, bottom) = (pixel_of(tab, down_heirloom.from), pixel_of(tab, down_heirloom.to))
+  for is_mouse_next in [true, false] {
+    tab.finger_down(css("#mat"), top.0, top.1)
+    tab.finger_move(css("#mat"), bottom.0, bottom.1)
+    expect hint_of(tab) == "A bud on the line will be destroyed."
+    tab.cancel_touch()
+    if is_mouse_next { draw(tab, down_heirloom) } else { tab.press("enter") }
+    expect hint_of(tab) == "A bud on the line will be destroyed. Escape cancels."
+    tab.press("escape")
+    if is_mouse_next { tab.pointer_up() }
+  }
+}
+
+test "a cut can be made with the keys alone" {
+  tab = lift_slab()
+  press_keys(tab, "up up enter down down down enter")
+  expect weights(tab) == ["800 g", "800 g"] and tab.is_visible("2 cuts left")
+}
+
+test "in a small window, a drag that's aimed clear of the buds spares them" {
+  tab = lift_slab()
+  tab.resize(1024, 768)
+
+  // This passes 18 below three buds, whose radius is 15.
+  cut(tab, line(-50, 52, 360, 52))
+  expect tab.count(css(".piece")) == 2 and tab.count(css(".scar")) == 0
+}
+
+test "the mat keeps its place and size, whatever is said around it" {
+  set_time_limit(3m)
+  tab = lift_slab()
+  tab.resize(each(320, 390, 920, 1024, 1280), 800)
+  mat = tab.bounding_box(css("#mat"))
+  steps = [
+    // Too short a line.
+    "enter",
+    "enter",
+    // Three cuts.
+    "enter down down",
+    "enter",
+    "left left enter up up",
+    "enter",
+    "right right right right right right enter up up",
+    "enter",
+    "enter",  // One too many.
+  ]
+
+  for keys in steps {
+    press_keys(tab, keys)
+    expect tab.bounding_box(css("#mat")) == mat
+  }
+
+  expect tab.is_visible("That's all your cuts. Undo one to try another line.")
+}
 
 type Hand = mouse | finger
 

@@ -1,7 +1,8 @@
+// What the mat draws, and where.
 import test_tabs { BrowserTab, css, wait }
-import ../page_helpers { cut, down_slab, draw, lift_from, lift_slab, line, pixel_of, press_keys }
 import ../rules/helpers { game_with }
 import ../rules/lattice { Point }
+import ./page_helpers { cut, down_slab, draw, lift_from, lift_slab, line, pixel_of }
 
 with test_tabs
 
@@ -50,42 +51,6 @@ test "there's a cross for each living bud that's destroyed, and none for a dead 
   cut(tab, line(-50, 119, 360, 119))
   expect tab.has_text(css(".tally"), "3 kept, 1 destroyed")
   expect tab.count(css(".scar")) == 1 and tab.count(css(".stump")) == 1
-}
-
-test "in a small window, a drag that's aimed clear of the buds spares them" {
-  tab = lift_slab()
-  tab.resize(1024, 768)
-
-  // This passes 18 below three buds, whose radius is 15.
-  cut(tab, line(-50, 52, 360, 52))
-  expect tab.count(css(".piece")) == 2 and tab.count(css(".scar")) == 0
-}
-
-test "the mat keeps its place and size, whatever is said around it" {
-  set_time_limit(3m)
-  tab = lift_slab()
-  tab.resize(each(320, 390, 920, 1024, 1280), 800)
-  mat = tab.bounding_box(css("#mat"))
-  steps = [
-    // Too short a line.
-    "enter",
-    "enter",
-    // Three cuts.
-    "enter down down",
-    "enter",
-    "left left enter up up",
-    "enter",
-    "right right right right right right enter up up",
-    "enter",
-    "enter",  // One too many.
-  ]
-
-  for keys in steps {
-    press_keys(tab, keys)
-    expect tab.bounding_box(css("#mat")) == mat
-  }
-
-  expect tab.is_visible("That's all your cuts. Undo one to try another line.")
 }
 
 test "a cut face shows the root, wood and rot that the spade went through" {
