@@ -1,10 +1,56 @@
-import test_tabs { BrowserTab, css, wait }
-import ../page_tests/page_helpers {
-  across_heirloom, aslant_heirloom, cut, down_heirloom, is_plant_button_in_view, lift_heirloom,
-  weights,
+// That everything fits, and can be reached, in windows of any size.
+import test_tabs { BrowserTab, css, open_tab, wait }
+import ../rules/game { Game }
+import ./page_helpers {
+  across_heirloom, aslant_heirloom, cut, down_heirloom, heirloom_cut_by_keys,
+  is_plant_button_in_view, lift_heirloom, open_game, weights,
 }
 
 with test_tabs
+
+test "both screens fit a phone" {
+  tab = open_tab("/")
+  tab.resize(each(320, 360), 740)
+  expect not tab.overflows_horizontally(css("html"))
+  tab.click("Lift the middle bed")
+  expect not tab.overflows_horizontally(css("html"))
+}
+
+test "the next heading stays clear of the beds, however their buttons wrap" {
+  set_time_limit(2m)
+  tab = open_game(Game(9))
+  for width in [320, 920, 1024, 1160, 1280] {
+    tab.resize(width, 800)
+    beds = tab.bounding_box(css(".beds"))
+    expect tab.bounding_box(css("#requests-title")).y >= beds.y + beds.height
+  }
+}
+
+test "a weight stays on one line with its noun, even on a small phone" {
+  tab = heirloom_cut_by_keys()
+  tab.resize(320, 640)
+  one_line = tab.bounding_box(css(".piece-list li:first-child strong")).height
+  for words in ["180 g wood", "390 g wood", "140 g wood", "150 g rot", "100 g rot"] {
+    expect tab.bounding_box(css(".piece-list small span", text: words)).height <= one_line
+  }
+}
+
+test "looking ahead fits a phone" {
+  tab = open_tab("/")
+  tab.resize(320, 640)
+  tab.click("Look ahead at the middle bed")
+  box = tab.bounding_box(css("dialog"))
+  expect box.x >= 0.0 and box.x + box.width <= 320.0
+  expect not tab.overflows_horizontally(css("dialog"))
+}
+
+test "the rows, and a piece's three springs, fit a phone" {
+  tab = heirloom_cut_by_keys()
+  tab.resize(320, 640)
+  expect not tab.overflows_horizontally(css("html"))
+  tab.click("Look ahead at piece C")
+  expect tab.count(css(".spring")) == 3 and not tab.overflows_horizontally(css("dialog"))
+}
 
 fn heirloom_in_six(width: Int, height: Int) -> BrowserTab {
   tab = lift_heirloom()

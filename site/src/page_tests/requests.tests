@@ -1,6 +1,8 @@
+// What the neighbors ask for, and baking their pies.
 import test_tabs { css }
-import ../page_tests/page_helpers { open_game }
+import ../rules/game { Game }
 import ../rules/helpers { game_with, slab }
+import ./page_helpers { open_game }
 
 with test_tabs
 

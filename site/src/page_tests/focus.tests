@@ -1,8 +1,9 @@
+// Where the keyboard's focus goes.
 import json
-import test_tabs { BrowserTab, css }
-import ./page_tests/page_helpers { lift_slab, open_game, press_keys }
-import ./rules/game { Game }
-import ./rules/helpers { doomed, game_with, slab }
+import test_tabs { BrowserTab, css, open_tab, role, wait }
+import ../rules/game { Game }
+import ../rules/helpers { doomed, game_with, slab }
+import ./page_helpers { compost_everything, lift_slab, open_game, press_keys, quartered_slab }
 
 with test_tabs
 
@@ -57,4 +58,28 @@ fn page_after(move: Move) -> BrowserTab {
 test "no move leaves the keyboard's focus nowhere" {
   set_time_limit(2m)
   expect page_after(each(Move.all)).count(css(":focus:not(:disabled)")) == 1
+}
+
+test "after the last plant is composted, the keys still lead on" {
+  set_time_limit(2m)
+  tab = quartered_slab()
+  compost_everything(tab)
+  tab.press_in("Keep none", "enter")
+  expect tab.count(css(":focus")) == 1
+  tab.press("tab")
+  expect tab.is_focused("Begin with a new clump")
+}
+
+test "the focus has somewhere to go if another tab takes the plant that you're looking at" {
+  tab = open_game(game_with(slab))
+  tab.press_in("Look ahead at the middle bed", "enter")
+  tab.store(:local, "rhubarb", json.encode(Game { ..game_with(slab), beds: Map() }))
+  expect tab.count(css("dialog")) == 0 and tab.count(css(":focus")) == 1
+}
+
+test "the keyboard can find out what the button with no words does" {
+  tab = open_tab("/")
+  tab.press_in("How to play", "tab")
+  wait(1s)
+  expect tab.texts(role(:tooltip)) == ["Start over"]
 }

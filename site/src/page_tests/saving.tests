@@ -1,12 +1,51 @@
+// The saved game, cuts that are still to be saved, and other tabs that play the same game.
 import json
-import test_tabs { BrowserTab, css, open_tab }
-import ../page_tests/page_helpers { lift_slab, pick, press_keys, slab_cut_by_keys }
+import test_tabs { css, open_tab }
 import ../rules/game { Game }
 import ../rules/helpers { game_with, settled, slab }
 import ../rules/plant { Plant }
 import ../rules/seasons { pass_year }
+import ./page_helpers {
+  compost_everything, cut, down_slab, lift_slab, open_game, pick, press_keys, quartered_slab,
+  slab_cut_by_keys,
+}
 
 with test_tabs
+
+test "a save that can't be read gives a new game" {
+  tab = open_tab("/")
+  tab.store(:local, "rhubarb", `{"seed": 1, "beds": [[7, {}]]}`)
+  tab.reload()
+  expect tab.is_visible("Lift the middle bed")
+}
+
+test "you're told when your save can't be read, and its text is kept" {
+  tab = open_game(game_with(slab))
+  expect tab.count(css(".unreadable")) == 0
+  tab.store(:local, "rhubarb", `{"seed": 1, "beds"`)
+  tab.reload()
+  expect tab.texts(css(".unreadable"))
+    == ["Your saved game couldn't be read, so this is a new one."]
+  tab.click("On to 1988")
+  expect tab.count(css(".unreadable")) == 0
+  expect tab.stored(:local, "rhubarb.unread") == `{"seed": 1, "beds"`
+}
+
+test "the browser asks before you leave, just while there are cuts to lose" {
+  (keys, button, asks) = each(
+    ("", "How to play", false),
+    ("enter down down enter", "How to play", true),
+    ("enter down down enter", "Undo cut", false),
+    ("enter down down enter", "Put it back", false),
+    ("enter down down enter", "Plant the pieces", false),
+  )
+
+  tab = lift_slab()
+  press_keys(tab, keys)
+  tab.click(button)
+  tab.reload()
+  expect tab.browser_messages().has("Leave site?") == asks
+}
 
 test "a pie in another tab doesn't undo your cuts" {
   tab = slab_cut_by_keys()
@@ -78,18 +117,30 @@ test "a sleeping tab's plan that's still fair is planted, with no word of troubl
   expect tab.texts(css("header dd")) == ["1987", "2 of 15", "0"] and tab.count(css(".toast")) == 0
 }
 
-test "the browser asks before you leave, just while there are cuts to lose" {
-  (keys, button, asks) = each(
-    ("", "How to play", false),
-    ("enter down down enter", "How to play", true),
-    ("enter down down enter", "Undo cut", false),
-    ("enter down down enter", "Put it back", false),
-    ("enter down down enter", "Plant the pieces", false),
-  )
+test "a crown can't be divided in two tabs at once" {
+  first = quartered_slab()
+  second = open_tab("/")
+  second.click("Lift the middle bed")
+  cut(second, down_slab)
+  first.click("Plant the pieces")
+  expect second.is_visible("The garden changed in another tab, so the crown was put back.")
+  expect second.texts(css(".bed h3")) == ["Bare soil", "Just in, 400 g", "Bare soil"]
+}
 
-  tab = lift_slab()
-  press_keys(tab, keys)
-  tab.click(button)
+test "a crown that another tab's move has put back isn't composted by a late yes" {
+  first = quartered_slab()
+  second = open_tab("/")
+  compost_everything(first)
+  second.click("On to 1988")
+  first.click("Keep none")
+  expect first.texts(css(".bed h3")) == ["Bare soil", "Growing, 2,400 g", "Bare soil"]
+}
+
+test "beginning again doesn't erase a game that another tab has begun meanwhile" {
+  tab = open_game(Game { ..game_with(slab), beds: Map() })
+  tab.store(:local, "rhubarb", json.encode(Game { ..game_with(slab), year: 2000 }), is_heard: false)
+  tab.click("Begin with a new clump")
+  expect tab.texts(css("header dd"))[0] == "2000"
   tab.reload()
-  expect tab.browser_messages().has("Leave site?") == asks
+  expect tab.texts(css("header dd"))[0] == "2000"
 }

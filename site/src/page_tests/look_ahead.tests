@@ -1,11 +1,11 @@
-import json
-import test_tabs { BrowserTab, css, open_tab }
-import ../page_tests/page_helpers {
+// Looking ahead, and each row's word on whether its piece will thrive.
+import test_tabs { BrowserTab, css }
+import ../rules/game { Game }
+import ../rules/helpers { game_with, overgrown, slab }
+import ./page_helpers {
   across_slabs_left_half, cut, down_slab, draw, heirloom_cut_by_keys, home_of, lift_from, lift_slab,
   line, open_game, pick, press_keys, quartered_slab, weights,
 }
-import ../rules/game { Game }
-import ../rules/helpers { game_with, overgrown, slab }
 
 with test_tabs
 
@@ -38,22 +38,6 @@ test "a starved bud is counted apart, and gives no stalks" {
     == ["Weight", "Buds", "Starved buds", "Wood", "Rot", "Stalks in your bed"]
   figures = tab.texts(css(".spring:first-child dd"))
   expect figures[..4].list() == ["4,730 g", "1", "1", "10 g"] and figures[5] == "1"
-}
-
-test "looking ahead fits a phone" {
-  tab = open_tab("/")
-  tab.resize(320, 640)
-  tab.click("Look ahead at the middle bed")
-  box = tab.bounding_box(css("dialog"))
-  expect box.x >= 0.0 and box.x + box.width <= 320.0
-  expect not tab.overflows_horizontally(css("dialog"))
-}
-
-test "the focus has somewhere to go if another tab takes the plant that you're looking at" {
-  tab = open_game(game_with(slab))
-  tab.press_in("Look ahead at the middle bed", "enter")
-  tab.store(:local, "rhubarb", json.encode(Game { ..game_with(slab), beds: Map() }))
-  expect tab.count(css("dialog")) == 0 and tab.count(css(":focus")) == 1
 }
 
 // All that's drawn of one crown: its root by age, its wood and rot, and each bud.
@@ -151,14 +135,6 @@ test "looking ahead by keyboard changes no cut, pick or save, and gives the focu
   expect home_of(tab, "A") == "Your right bed"
   tab.press_in("Undo cut", "enter")
   expect weights(tab) == ["800 g", "800 g"]
-}
-
-test "the rows, and a piece's three springs, fit a phone" {
-  tab = heirloom_cut_by_keys()
-  tab.resize(320, 640)
-  expect not tab.overflows_horizontally(css("html"))
-  tab.click("Look ahead at piece C")
-  expect tab.count(css(".spring")) == 3 and not tab.overflows_horizontally(css("dialog"))
 }
 
 test "a piece grows next door into just what was shown, and wins just if its row said so" {

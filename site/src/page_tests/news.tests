@@ -1,14 +1,23 @@
+// A spring's notices, and the diary.
 import test_tabs { BrowserTab, css, open_tab }
-import ./page_tests/page_helpers {
-  across_heirloom, aslant_heirloom, cut, down_heirloom, open_game, pick,
-}
-import ./rules/game { Game }
-import ./rules/helpers { doomed, game_with, settled, slab }
-import ./rules/seasons
-import ./rules/village { Neighbor }
-import ./views/diary { event_words }
+import ../rules/game { Game }
+import ../rules/helpers { doomed, game_with, settled, slab }
+import ../rules/seasons { pass_year }
+import ../rules/village { Neighbor }
+import ../views/diary { event_words }
+import ./page_helpers { across_heirloom, aslant_heirloom, cut, down_heirloom, open_game, pick }
 
 with test_tabs
+
+test "what the neighbors do is announced, and written down" {
+  var game = Game { ..game_with(slab), keen: [:okafor] }
+  game.give(settled(slab), :okafor)
+  tab = open_game(game)
+  tab.click("On to 1988")
+  expect tab.has_text(css(".toast"), "Mrs Okafor passed a piece on to Bram.")
+  expect tab.texts(css(".diary b")) == ["1988", "1987"]
+  expect tab.texts(css(".diary p"))[0] == "Mrs Okafor passed a piece on to Bram."
+}
 
 // In the order that they were announced. The page has the newest first.
 fn notices(tab: BrowserTab) -> List<Text> {
@@ -64,7 +73,7 @@ fn check_notices(fates: [Fate]) {
   var game = game_awaiting(fates)
   tab = open_game(game)
   tab.click("On to 1989")
-  seasons.pass_year(edit game)
+  pass_year(edit game)
   news =
     game.diary.filter(it => it.year == 1989).map(it => event_words(it.event).replace("\u{a0}", " "))
   wins = news.filter(it => it.contains("won a rosette"))

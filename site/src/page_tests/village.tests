@@ -1,6 +1,8 @@
+// The map, and visits to the neighbors.
 import test_tabs { css }
-import ../page_tests/page_helpers { open_game }
+import ../rules/game { Game }
 import ../rules/helpers { four_buds, game_with, settled, slab }
+import ./page_helpers { open_game }
 
 with test_tabs
 

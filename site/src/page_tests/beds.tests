@@ -1,6 +1,7 @@
+// Your beds and the advice above them, as the years go by.
 import test_tabs { css }
-import ../page_tests/page_helpers { open_game }
 import ../rules/helpers { game_with, slab }
+import ./page_helpers { open_game }
 
 with test_tabs
 
@@ -26,14 +27,4 @@ test "starved buds are listed apart from the others" {
   tab = open_game(game_with("1*" + "1 ".repeat(40) + "= 1*"))
   expect tab.texts(css(".bed:nth-child(2) p"))
     == ["1 bud · 1 starved bud · 10 g wood 2 stalks to come"]
-}
-
-test "the next heading stays clear of the beds, however their buttons wrap" {
-  set_time_limit(2m)
-  tab = open_game(Game(9))
-  for width in [320, 920, 1024, 1160, 1280] {
-    tab.resize(width, 800)
-    beds = tab.bounding_box(css(".beds"))
-    expect tab.bounding_box(css("#requests-title")).y >= beds.y + beds.height
-  }
 }
