@@ -62,6 +62,20 @@ test "a cut can be made with the keys alone" {
   expect weights(tab) == ["800 g", "800 g"] and tab.is_visible("2 cuts left")
 }
 
+fn spade_place(tab: BrowserTab) -> Text {
+  "{tab.attribute(css(".cursor"), "cx") else "?"}, {tab.attribute(css(".cursor"), "cy") else "?"}"
+}
+
+test "an arrow moves the spade, finely with Shift, and no further than the drawing's edge" {
+  tab = lift_heirloom()
+  tab.press("left")
+  expect spade_place(tab) == "5, 43"
+  tab.press("shift+up")
+  expect spade_place(tab) == "5, 40"
+  press_keys(tab, "left ".repeat(40))
+  expect spade_place(tab) == "-322, 40"
+}
+
 test "in a small window, a drag that's aimed clear of the buds spares them" {
   tab = lift_slab()
   tab.resize(1024, 768)

@@ -1,7 +1,7 @@
 // Your beds and the advice above them, as the years go by.
-import test_tabs { css }
+import test_tabs { BrowserTab, css, open_tab }
 import ../rules/helpers { game_with, slab }
-import ./page_helpers { open_game }
+import ./page_helpers { across_heirloom, cut, down_heirloom, open_game }
 
 with test_tabs
 
@@ -27,4 +27,27 @@ test "starved buds are listed apart from the others" {
   tab = open_game(game_with("1*" + "1 ".repeat(40) + "= 1*"))
   expect tab.texts(css(".bed:nth-child(2) p"))
     == ["1 bud · 1 starved bud · 10 g wood 2 stalks to come"]
+}
+
+fn advice(tab: BrowserTab) -> Text { tab.texts(css("#advice"))[0] }
+
+test "the advice follows Gran's clump from one division to the next" {
+  set_time_limit(2m)
+  tab = open_tab("/")
+  expect advice(tab).starts_with("Gran's old rhubarb is yours now, and it's badly crowded.")
+  tab.click("Lift the middle bed")
+  cut(tab, down_heirloom)
+  cut(tab, across_heirloom)
+  tab.click("Plant the pieces")
+  expect advice(tab) == "Each piece will grow on from the shape that you cut. Give it a few years."
+  plants = tab.texts(css(".bed:has(.crown) p"))
+  expect plants.size == 2 and plants.all(it => it.ends_with("No picking this year"))
+  for year in [1988, 1989] {
+    tab.click("On to {year}")
+    expect advice(tab).starts_with("Your rhubarb is filling out.")
+  }
+
+  tab.click("On to 1990")
+  expect tab.texts(css(".bed h3"))[1] == "Crowded, 3,650 g"
+  expect advice(tab).ends_with("It's time to divide.")
 }

@@ -1,8 +1,25 @@
 // Making cuts and undoing them, and what the list says of the pieces.
 import test_tabs { css }
-import ./page_helpers { cut, hint_of, lift_slab, line, quarter, quartered_slab, weights }
+import ./page_helpers {
+  across_heirloom, aslant_heirloom, cut, down_heirloom, hint_of, lift_heirloom, lift_slab, line,
+  quarter, quartered_slab, weights,
+}
 
 with test_tabs
+
+test "the hint tells you what to do next, cut by cut" {
+  set_time_limit(2m)
+  tab = lift_heirloom()
+  expect hint_of(tab).replace("\u{a0}", " ")
+    == "Drag a line across the crown. Each piece needs a living bud joined to 300 g of healthy root."
+  for stroke in [down_heirloom, across_heirloom] {
+    cut(tab, stroke)
+    expect hint_of(tab) == "The spade goes right through each piece that your line touches."
+  }
+
+  cut(tab, aslant_heirloom)
+  expect hint_of(tab) == "Check where each piece is going, and then plant them."
+}
 
 test "two cuts make four pieces, each described and drawn" {
   tab = lift_slab()

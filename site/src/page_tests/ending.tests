@@ -27,6 +27,27 @@ test "the winner's banner counts the rosettes" {
   expect tab.has_text(css(".ending"), "Your gifts have won 3 rosettes.")
 }
 
+test "the winner's banner says what Gran would have thought of the time that it took" {
+  (years, verdict) = each(
+    (7, "Even Gran couldn't have done it faster."),
+    (8, "Gran would have been proud."),
+    (12, "Gran would have been proud."),
+    (13, "Gran never hurried either."),
+  )
+
+  tab = open_game(Game { ..game_with(slab), year: 1987 + years, finished_in: 1987 + years })
+  expect tab.has_text(css(".ending"), "It took {years} years. {verdict}")
+}
+
+test "if Gran's clump is never lifted, it dies in 1993" {
+  set_time_limit(2m)
+  tab = open_tab("/")
+  for year in 1988..=1993 { tab.click("On to {year}") }
+  expect tab.texts(css(".diary b"))[0] == "1993"
+  expect tab.texts(css(".diary p"))[0] == "The crown in your middle bed died of age and rot."
+  expect tab.texts(css(".spread")) == ["Gran's rhubarb no longer grows anywhere."]
+}
+
 test "a clump that's left alone dies out, and there's a way to begin again" {
   tab = open_game(game_with(doomed))
   tab.click("On to 1988")

@@ -5,7 +5,7 @@ import ../rules/helpers { doomed, game_with, settled, slab }
 import ../rules/seasons { pass_year }
 import ../rules/village { Neighbor }
 import ../views/diary { event_words }
-import ./page_helpers { across_heirloom, aslant_heirloom, cut, down_heirloom, open_game, pick }
+import ./page_helpers { across_heirloom, aslant_heirloom, cut, down_heirloom, notices, open_game, pick }
 
 with test_tabs
 
@@ -17,11 +17,6 @@ test "what the neighbors do is announced, and written down" {
   expect tab.has_text(css(".toast"), "Mrs Okafor passed a piece on to Bram.")
   expect tab.texts(css(".diary b")) == ["1988", "1987"]
   expect tab.texts(css(".diary p"))[0] == "Mrs Okafor passed a piece on to Bram."
-}
-
-// In the order that they were announced. The page has the newest first.
-fn notices(tab: BrowserTab) -> List<Text> {
-  tab.texts(css(".toast")).map(it => it.replace(" ×", "")).reversed()
 }
 
 test "in a spring with four pieces of news, a rosette is announced and the rest are counted" {

@@ -147,3 +147,8 @@ pub fn is_plant_button_in_view(tab: BrowserTab, window_height: Int) -> Bool {
   button = tab.bounding_box("Plant the pieces")
   button.y >= 0.0 and button.y + button.height <= F64(window_height)
 }
+
+// In the order that they were announced. The page has the newest first.
+pub fn notices(tab: BrowserTab) -> List<Text> {
+  tab.texts(css(".toast")).map(it => it.replace(" ×", "")).reversed()
+}

@@ -12,8 +12,8 @@ import ../rules/wishes { Appraisal }
 import ../views/words { home_name, piece_letter, weight }
 import ./page_helpers {
   across_slabs_left_half, aslant_heirloom, cut, down_slab, draw, heirloom_in_four, home_of,
-  leaving_two_crumbs, lettered_weights, lift_from, lift_heirloom, lift_slab, off_heirlooms_corner,
-  pick, press_keys, quarter, quartered_slab, slab_cut_by_keys, slab_homes,
+  leaving_two_crumbs, lettered_weights, lift_from, lift_heirloom, lift_slab, line,
+  off_heirlooms_corner, pick, press_keys, quarter, quartered_slab, slab_cut_by_keys, slab_homes,
 }
 
 with test_tabs
@@ -124,6 +124,19 @@ test "a piece gets its pick back with its home, if your very next pick moves the
     "E 650 g: Mrs Okafor",
     "F 600 g: Your middle bed",
   ]
+}
+
+test "a piece gets its home back if your very next pick moves the same piece on, even after a cut" {
+  set_time_limit(2m)
+  tab = lift_heirloom()
+  cut(tab, line(-95, -45, 79, 3))
+  pick(tab, "A", "Your middle bed")
+  cut(tab, line(-40, 76, 8, 114))
+  expect homes_listed(tab)
+    == ["A 1,460 g: Your middle bed", "B 1,420 g: Mrs Okafor", "C 1,440 g: Your left bed"]
+  pick(tab, "A", "Your right bed")
+  expect homes_listed(tab)
+    == ["A 1,460 g: Your right bed", "B 1,420 g: Mrs Okafor", "C 1,440 g: Your middle bed"]
 }
 
 test "undoing a cut brings back the homes from before it, and undoes the picks made since" {

@@ -2,8 +2,8 @@
 import test_tabs { css }
 import ../rules/helpers { game_with, settled, slab }
 import ./page_helpers {
-  compost_everything, cut, lift_from, lift_slab, pick, quarter, quartered_slab, slab_homes,
-  through_slabs_bud,
+  compost_everything, cut, heirloom_in_four, lift_from, lift_slab, pick, quarter, quartered_slab,
+  slab_homes, through_slabs_bud,
 }
 
 with test_tabs
@@ -41,6 +41,23 @@ test "keeping nothing for yourself has to be confirmed" {
   tab.click("Plant the pieces")
   tab.click("Keep none")
   expect tab.has_text(css("#advice"), "Your beds are bare")
+}
+
+test "if you keep none, your beds are bare until a neighbor can spare a piece" {
+  set_time_limit(2m)
+  tab = heirloom_in_four()
+  for letter in ["C", "D"] { pick(tab, letter, "Compost") }
+  tab.click("Plant the pieces")
+  expect tab.is_visible("Keep none for yourself?")
+  expect tab.is_visible("You'll have no rhubarb until a neighbor can spare you a piece.")
+  tab.click("Keep none")
+  tab.click("On to 1988")
+  expect tab.texts(css(".bed h3")) == ["Bare soil", "Bare soil", "Bare soil"]
+  tab.click("On to 1989")
+  expect tab.texts(css(".bed h3")) == ["Bare soil", "Just in, 630 g", "Bare soil"]
+  expect tab.texts(css(".diary p"))[0].ends_with(
+    "Mrs Okafor saw your bare beds, and brought a piece back. Dr Lindqvist passed a piece on to Wren."
+  )
 }
 
 test "composting it all is called the end only if it grows nowhere else" {

@@ -1,8 +1,9 @@
 // What the neighbors ask for, and baking their pies.
 import test_tabs { css }
 import ../rules/game { Game }
-import ../rules/helpers { game_with, slab }
-import ./page_helpers { open_game }
+import ../rules/helpers { game_with, settled, slab }
+import ../rules/village { Neighbor }
+import ./page_helpers { notices, open_game }
 
 with test_tabs
 
@@ -27,4 +28,16 @@ test "the smith's pie does earn the cut that he promises" {
   expect tab.is_visible("Bram loved the pie. He'll grind your spade for a fourth cut.")
   tab.click("Lift the middle bed")
   expect tab.is_visible("4 cuts left")
+}
+
+test "once every garden has a plant, a pie earns only thanks" {
+  var game = game_with(slab)
+  for neighbor in Neighbor.all { game.give(settled(slab), neighbor) }
+  tab = open_game(game)
+  expect tab.is_visible("Everyone has a plant of their own.")
+  tab.click("Bake a pie for Mrs Okafor")
+  expect notices(tab) == ["Mrs Okafor loved the pie. They'll raise a fork to Gran."]
+  tab.press_in("Visit Mrs Okafor", "enter")
+  expect tab.is_visible("225 m from Gran's cottage")
+  expect tab.has_text(css(".visit"), "You gave it in 1987.") and tab.count(css(".debt")) == 0
 }
