@@ -19,13 +19,6 @@
   --settle: cubic-bezier(0.2, 1.3, 0.4, 1);
 }
 
-/* The list of pieces grows while you aim, and a scrollbar that came with it would move the mat. */
-html { scrollbar-gutter: stable }
-/* So would the browser, if it scrolled to follow a row that had shifted. */
-.bench:has(.mat.is-held) aside { overflow-anchor: none }
-/* A mat that's held covers the window, so that it can stop the wheel wherever the pointer has got to. */
-.mat.is-held::after { content: ""; position: fixed; inset: 0 }
-.table:has(.mat.is-held) { z-index: 1 }
 /* A row that gets the focus has to scroll clear of "Plant the pieces", which stays at the bottom. */
 @media (width > 56rem) {
   html:has(.finish) { scroll-padding-bottom: 7rem }

@@ -2,7 +2,10 @@
 import random
 import test_tabs { BrowserTab, css }
 import ../rules/helpers { game_with }
-import ./page_helpers { across_heirloom, cut, draw, home_of, leaving_two_crumbs, lettered_weights, lift_from, lift_heirloom, line, off_heirlooms_corner }
+import ./page_helpers {
+  across_heirloom, cut, draw, home_of, leaving_two_crumbs, lettered_weights, lift_from,
+  lift_heirloom, line, off_heirlooms_corner,
+}
 
 with test_tabs
 

@@ -1,7 +1,10 @@
 // That everything fits, and can be reached, in windows of any size.
 import test_tabs { BrowserTab, css, open_tab, wait }
 import ../rules/game { Game }
-import ./page_helpers { across_heirloom, aslant_heirloom, cut, down_heirloom, heirloom_cut_by_keys, is_plant_button_in_view, lift_heirloom, open_game, weights }
+import ./page_helpers {
+  across_heirloom, aslant_heirloom, cut, down_heirloom, heirloom_cut_by_keys,
+  is_plant_button_in_view, lift_heirloom, open_game, weights,
+}
 
 with test_tabs
 

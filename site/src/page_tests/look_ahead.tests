@@ -2,7 +2,10 @@
 import test_tabs { BrowserTab, css }
 import ../rules/game { Game }
 import ../rules/helpers { game_with, overgrown, slab }
-import ./page_helpers { across_slabs_left_half, cut, down_slab, draw, heirloom_cut_by_keys, home_of, lift_from, lift_slab, line, open_game, pick, press_keys, quartered_slab, weights }
+import ./page_helpers {
+  across_slabs_left_half, cut, down_slab, draw, heirloom_cut_by_keys, home_of, lift_from, lift_slab,
+  line, open_game, pick, press_keys, quartered_slab, weights,
+}
 
 with test_tabs
 

@@ -5,7 +5,9 @@ import ../rules/helpers { doomed, game_with, settled, slab }
 import ../rules/seasons { pass_year }
 import ../rules/village { Neighbor }
 import ../views/diary { event_words }
-import ./page_helpers { across_heirloom, aslant_heirloom, cut, down_heirloom, notices, open_game, pick }
+import ./page_helpers {
+  across_heirloom, aslant_heirloom, cut, down_heirloom, notices, open_game, pick,
+}
 
 with test_tabs
 

@@ -5,7 +5,10 @@ import ../rules/game { Game }
 import ../rules/helpers { game_with, settled, slab }
 import ../rules/plant { Plant }
 import ../rules/seasons { pass_year }
-import ./page_helpers { compost_everything, cut, down_slab, lift_slab, open_game, pick, press_keys, quartered_slab, slab_cut_by_keys }
+import ./page_helpers {
+  compost_everything, cut, down_slab, lift_slab, open_game, pick, press_keys, quartered_slab,
+  slab_cut_by_keys,
+}
 
 with test_tabs
 

@@ -1,14 +1,13 @@
 .bench { display: grid; grid-template-columns: minmax(0, 1fr) 26rem; gap: 1.5rem; align-items: start }
-aside { display: grid; gap: 1.1rem; align-self: stretch; align-content: start }
+.beside-mat { display: grid; gap: 1.1rem; align-self: stretch; align-content: start }
 
 /* The button stays in the window, and a long list scrolls behind it. */
 .finish { position: sticky; inset-block: 0; display: grid; margin: -0.6rem -0.3rem; padding: 0.6rem 0.3rem; background: var(--paper) }
 
-/* In a short window this sticks partly above it. If the page's end pushed it up there instead, a longer list would let it drop. */
+/* still_mat.css says where this sticks, and how tall the hint is. */
 .table {
   --height: max(32rem, 100dvh - 6.5rem);
   position: sticky;
-  top: min(1rem, 100dvh - var(--height) - 2rem);
   display: grid;
   grid-template: auto minmax(0, 1fr) auto auto / minmax(0, 1fr);
   height: var(--height);
@@ -26,8 +25,7 @@ aside { display: grid; gap: 1.1rem; align-self: stretch; align-content: start }
 .cuts-left span { display: flex; font-size: 1.25rem }
 .spent { opacity: 0.25 }
 
-/* A hint that took room from the mat would move the crown under the pointer. A third line overlaps it. */
-.hint { display: flex; align-items: flex-end; justify-content: center; height: 3em; margin: 0; padding: 0 1rem; text-align: center }
+.hint { display: flex; align-items: flex-end; justify-content: center; margin: 0; padding: 0 1rem; text-align: center }
 .hint.is-slip { color: #ffe14d }
 
 .legend { display: flex; flex-wrap: wrap; justify-content: center; gap: 0.2rem 1.1rem; margin: 0; padding: 0.6rem 1rem 0.9rem; list-style: none; font-size: 0.82rem }

@@ -1,24 +1,15 @@
 // The screen for dividing a lifted crown.
 import icons { Icon }
-import page
 import ../rules/sprouting { grams_to_sprout }
 import ../state/cutting { Bench }
 import ../state/play
 import ./mat { Mat }
 import ./piece_list { PieceList }
 import ./requests { WishList }
+import ./still_mat { SteadyList }
 import ./words { unbroken }
 
 pub view BenchScreen(bench: Bench) {
-  // The list keeps this much room while you aim. If the page got shorter, it might have to scroll
-  // back, and that would move the mat.
-  var height_before_aiming = 0.0
-
-  fn measure_list() {
-    box = page.rect("#bench-list") else panic("the list is drawn with the mat")
-    @height_before_aiming = box.height
-  }
-
   fn put_back() {
     Window.focus("lift-{bench.bed}")
     cutting.put_back()
@@ -45,16 +36,13 @@ pub view BenchScreen(bench: Bench) {
           <Icon name={icons.undo_2}/>"Undo cut"
         </button>
       </div>
-      <Mat bench={bench} on.aim={measure_list()}/>
+      <Mat bench={bench}/>
       <p id="mat-hint" class="hint" class.is-slip={cutting.slip is not none} role="status">
         {hint(bench)}
       </p>
       <Legend/>
     </section>
-    <aside
-      id="bench-list"
-      style.min-height="{if cutting.stroke is none { 0.0 } else { @height_before_aiming }}px"
-    >
+    <SteadyList class="beside-mat">
       <WishList bench={cutting.preview else bench}/>
       <PieceList bench={cutting.preview else bench}/>
       <div class="finish">
@@ -66,7 +54,7 @@ pub view BenchScreen(bench: Bench) {
           <Icon name={icons.sprout}/>"Plant the pieces"
         </button>
       </div>
-    </aside>
+    </SteadyList>
   </main>
 }
 

@@ -5,10 +5,10 @@ import ../art/marks { badge_place, blade_path }
 import ../rules/blade { bud_radius }
 import ../rules/lattice { Point }
 import ../state/cutting { Bench }
+import ./still_mat
 import ./words { piece_letter }
 
-// `on.aim` is called just before a line is begun.
-pub view Mat(bench: Bench, on.aim) {
+pub view Mat(bench: Bench) {
   live frame = Frame.around(bench.division.whole, 1.34, 480.0)
 
   // The pointer that's drawing the line. Any other finger is ignored.
@@ -21,48 +21,56 @@ pub view Mat(bench: Bench, on.aim) {
     @frame.point_at(event.x, event.y, event.width, event.height)
   }
 
+  fn begin_line(at: Point, by_finger: Bool = false) {
+    still_mat.measure_list()
+    cutting.start_stroke(at, by_finger: by_finger)
+  }
+
+  fn cancel_line() {
+    @pointer = none
+    cutting.cancel_stroke()
+  }
+
   fn press(event: PointerEvent) {
     is_another_finger = @pointer is not none and @pointer != event.id and cutting.stroke is not none
     if event.button != 0 or is_another_finger { return }
     (@pointer, @cursor) = (event.id, none)
-    on.aim()
-    cutting.start_stroke(place_of(event), by_finger: event.touch)
+    begin_line(place_of(event), by_finger: event.touch)
   }
 
-  // The line ends where it was last shown, even if something else is under the pointer by now.
-  fn release(event: PointerEvent) {
+  // This makes the cut that was last shown, even if something else is under the pointer by now.
+  fn let_go(event: PointerEvent) {
     if @pointer != event.id { return }
     @pointer = none
     cutting.finish_stroke()
   }
 
-  fn let_go() {
-    @pointer = none
-    cutting.cancel_stroke()
-  }
-
   fn press_key(event: KeyEvent) {
-    if event.key == "Escape" { return let_go() }
-    if @pointer is not none and scrolls_page(event.key) { event.prevent_default() }
-    if @pointer is not none or event.ctrl or event.alt or event.meta { return }
-    at = @cursor else @frame.middle()
+    if event.key == "Escape" { return cancel_line() }
+    if @pointer is not none { return still_mat.stop_scrolling_key(event) }
+    if event.ctrl or event.alt or event.meta { return }
     if event.key is "Enter" | " " {
-      @cursor = at
-      if event.repeat { return event.prevent_default() }
-      if cutting.stroke is none {
-        on.aim()
-        cutting.start_stroke(at)
-      } else {
-        cutting.finish_stroke()
-      }
+      begin_or_end_line(event.repeat)
     } else {
-      step = arrow_step(event.key, if event.shift { 3 } else { 15 }) else return
-      next = @frame.nearest_inside(at.plus(step))
-      @cursor = next
-      cutting.move_stroke(next)
+      move_spade(arrow_step(event.key, if event.shift { 3 } else { 15 }) else return)
     }
 
     event.prevent_default()
+  }
+
+  fn spade_place() -> Point { @cursor else @frame.middle() }
+
+  // A key that's held down counts only once.
+  fn begin_or_end_line(is_repeat: Bool) {
+    @cursor = spade_place()
+    if is_repeat { return }
+    if cutting.stroke is none { begin_line(spade_place()) } else { cutting.finish_stroke() }
+  }
+
+  fn move_spade(step: Point) {
+    next = @frame.nearest_inside(spade_place().plus(step))
+    @cursor = next
+    cutting.move_stroke(next)
   }
 
   <div
@@ -77,10 +85,10 @@ pub view Mat(bench: Bench, on.aim) {
     class.is-spent={cutting.cuts_left == 0}
     on.pointerdown={press(event)}
     on.pointermove={if @pointer == event.id { cutting.move_stroke(place_of(event)) }}
-    on.pointerup={release(event)}
-    on.pointercancel={if @pointer == event.id { let_go() }}
-    on.wheel={if @pointer is not none { event.prevent_default() }}
-    on.blur={let_go()}
+    on.pointerup={let_go(event)}
+    on.pointercancel={if @pointer == event.id { cancel_line() }}
+    on.wheel={if @pointer is not none { still_mat.stop_wheel(event) }}
+    on.blur={cancel_line()}
     on.keydown={press_key(event)}
   >
     <Pieces bench={bench} frame={@frame}/>
@@ -91,10 +99,6 @@ pub view Mat(bench: Bench, on.aim) {
       if @cursor is some(at) { <circle class="cursor" cx={at.x} cy={at.y} r="7"/> }
     </svg>
   </div>
-}
-
-fn scrolls_page(key: Str) -> Bool {
-  key.starts_with("Arrow") or key is " " | "PageUp" | "PageDown" | "Home" | "End"
 }
 
 fn arrow_step(key: Str, size: Int) -> Point? {
