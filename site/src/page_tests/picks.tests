@@ -7,7 +7,8 @@ import ../rules/division { Division }
 import ../rules/game { Game }
 import ../rules/helpers { game_with, slab }
 import ../rules/lattice { Point }
-import ../rules/replanting { Home, homes_for, redirect, suggest_homes }
+import ../rules/picks { redirect }
+import ../rules/replanting { Home, homes_for, suggest_homes }
 import ../rules/wishes { Appraisal }
 import ../views/words { home_name, piece_letter, weight }
 import ./page_helpers {
@@ -41,7 +42,7 @@ test "a piece that loses its home isn't composted while another is free" {
   expect slab_homes(tab) == ["Your right bed", "Your left bed", "Your middle bed"]
 }
 
-test "a home that you chose outlasts a cut to another piece" {
+test "a home that you picked outlasts a cut to another piece" {
   tab = lift_slab()
   cut(tab, down_slab)
   pick(tab, "A", "Your right bed")
@@ -160,7 +161,7 @@ fn sprouting_letter(tab: BrowserTab, rank: Int) -> Text {
 
 test "a piece goes where you last sent it, until you give that home to another or undo that far" {
   set_time_limit(2m)
-  var rng = random.new(each(1, 2, 3)), chosen = Map<Int, Text>(), before_cut = Map<Int, Text>()
+  var rng = random.new(each(1, 2, 3)), picked = Map<Int, Text>(), before_cut = Map<Int, Text>()
   tab = slab_cut_by_keys()
   for _ in 0..30 {
     if rng.chance(0.7) {
@@ -170,19 +171,19 @@ test "a piece goes where you last sent it, until you give that home to another o
       others = options.filter(it => it != home_of(tab, letter))
       home = rng.choice(others) else panic("there's always another home")
       pick(tab, letter, home)
-      chosen.retain((_, other) => other != home or home == "Compost")
-      chosen[rank] = home
+      picked.retain((_, other) => other != home or home == "Compost")
+      picked[rank] = home
     } else if tab.count(css(".piece")) == 4 {
       tab.focus(css("#mat"))
       press_keys(tab, "enter down down enter up up")
       expect tab.count(css(".piece")) == 5
-      before_cut = chosen
+      before_cut = picked
     } else {
       tab.click("Undo cut")
-      chosen = before_cut
+      picked = before_cut
     }
 
-    for rank, home in chosen { expect home_of(tab, sprouting_letter(tab, rank)) == home }
+    for rank, home in picked { expect home_of(tab, sprouting_letter(tab, rank)) == home }
   }
 }
 

@@ -1,10 +1,13 @@
 import json
+import ./blade { Stroke }
 import ./crown { Bud, Crown, Tissue }
-import ./lattice { Spot }
+import ./division { Division }
 import ./game { Game }
+import ./lattice { Point, Spot }
 import ./plant { Plant }
 import ./seasons { pass_year }
 import ./sketch { Sketch }
+import ./wishes { Appraisal }
 
 pub fn drawn(picture: Str) -> Crown {
   rows = picture.lines().map(line => Text(line))
@@ -83,3 +86,15 @@ pub const slab = """
   1 1 1 1 1 1 1 1 1 1 1 1 1 1 1 1
    = 1 1 1 1 1 1 1 1 1 1 1 1 1 1 1
   """
+
+// Cuts a slab that's in the middle bed. The pieces are its top right, bottom right, top left and
+// bottom left.
+pub fn quartered(game: Game) -> Division {
+  down = Stroke { from: Point { x: 155, y: -50 }, to: Point { x: 155, y: 300 } }
+  across = Stroke { from: Point { x: -50, y: 76 }, to: Point { x: 400, y: 76 } }
+  Division(game.beds[1].crown).after(down)?.after(across) else panic("the cuts missed")
+}
+
+pub fn appraised_quarters(game: Game) -> List<Appraisal> {
+  quartered(game).pieces.map(piece => Appraisal.of(piece.crown))
+}

@@ -249,28 +249,3 @@ fn merit(game: Game, plan: [Home], pieces: [Appraisal]) -> (Bool, Int, Int) {
 pub fn leaves_you_a_plant(game: Game, plan: [Home]) -> Bool {
   game.beds.size > 1 or plan.any(home => home is :bed(_))
 }
-
-// Sends one piece somewhere else. A piece that was going there takes its old home if that suits,
-// or else the first of its options that's free.
-pub fn redirect(edit plan: List<Home>, piece: Size, home: Home, options: [List<Home>]) {
-  claim plan.size == old plan.size and plan[piece] == home
-
-  // No other piece is moved, unless its home was wanted.
-  claim every i, was in old plan {
-    i == piece or plan[i] == was or (was == home and home is not :compost)
-  }
-
-  // No piece is thrown away to make room, while there's anywhere else that it could go.
-  claim every i, was in old plan {
-    if i != piece and was is not :compost and plan[i] is :compost {
-      every other in options[i] { plan.has(other) }
-    }
-  }
-
-  vacated = replace(edit plan[piece], :compost)
-  rival = if home is :compost { none } else { plan.find(home) }
-  plan[piece] = home
-  ousted = rival else return
-  free = options[ousted].filter(it => it is not :compost and not plan.has(it))
-  plan[ousted] = if free.has(vacated) { vacated } else { free.first() else :compost }
-}

@@ -1,19 +1,8 @@
 import random
 import ./blade { Stroke }
 import ./division { Piece }
-import ./helpers { game_with, settled, slab }
+import ./helpers { appraised_quarters, game_with, quartered, settled, slab }
 import ./lattice { Point }
-
-// The pieces are the slab's top right, bottom right, top left and bottom left.
-fn quartered(game: Game) -> Division {
-  down = Stroke { from: Point { x: 155, y: -50 }, to: Point { x: 155, y: 300 } }
-  across = Stroke { from: Point { x: -50, y: 76 }, to: Point { x: 400, y: 76 } }
-  Division(game.beds[1].crown).after(down)?.after(across) else panic("the cuts missed")
-}
-
-fn appraisals(game: Game) -> List<Appraisal> {
-  quartered(game).pieces.map(piece => Appraisal.of(piece.crown))
-}
 
 test "each piece goes to its home, as the next generation" {
   game = game_with(slab)
@@ -74,33 +63,17 @@ test "one division can't be planted twice" {
 
 test "the suggested plan keeps you one piece before it pleases everyone" {
   var game = game_with(slab)
-  plan = suggest_homes(game, 1, appraisals(game))
+  plan = suggest_homes(game, 1, appraised_quarters(game))
   expect plan[0] == :bed(1) and plan[1] == :compost
   expect plan.count(home => home is :neighbor(_)) == 2
 
   game.beds[0] = settled(slab)
-  expect suggest_homes(game, 1, appraisals(game)).count(home => home is :neighbor(_)) == 3
+  expect suggest_homes(game, 1, appraised_quarters(game)).count(home => home is :neighbor(_)) == 3
 }
 
 test "the suggested plan fills your beds with the best pieces first" {
   game = Game { ..game_with(slab), wanting_plants: [] }
-  expect suggest_homes(game, 1, appraisals(game)) == [:bed(1), :compost, :bed(0), :bed(2)]
-}
-
-type Quarter = Int where 0 <= it < 4
-
-test "however the pieces are redirected, the plan is accepted" (moves: List<(Quarter, u8)>) {
-  var game = game_with(slab)
-  game.beds[2] = settled(slab)
-  options = appraisals(game).map(piece => homes_for(game, 1, piece))
-  var plan = suggest_homes(game, 1, appraisals(game))
-  for (piece, choice) in moves {
-    home = options[piece][Int(choice) % options[piece].size]
-    redirect(edit plan, piece, home, options)
-    expect plan[piece] == home
-  }
-
-  _ = replanted(game, 1, quartered(game), plan)
+  expect suggest_homes(game, 1, appraised_quarters(game)) == [:bed(1), :compost, :bed(0), :bed(2)]
 }
 
 fn suggested(game: Game, division: Division) -> List<(Piece, Home)> {

@@ -4,11 +4,11 @@ import extra/undo
 import widgets/dialog
 import widgets/toasts
 import ../rules/blade { Stroke }
-import ../rules/choices { Choice, choose, follow, still_standing }
 import ../rules/division { Division }
 import ../rules/forecast { Outlook, outlook_for }
 import ../rules/game { Bed }
 import ../rules/lattice { Point }
+import ../rules/picks { Pick, add_pick, follow, still_standing }
 import ../rules/plant { Plant }
 import ../rules/replanting { Home, homes_for, leaves_you_a_plant, suggest_homes }
 import ../rules/wishes { Appraisal }
@@ -18,7 +18,7 @@ import ./play
 const shortest_stroke = 25.0
 
 // "Undo cut" puts all of this back.
-data Lifted { bed: Bed, division: Division, choices: List<Choice> = [] }
+data Lifted { bed: Bed, division: Division, picks: List<Pick> = [] }
 
 // Each list has an entry for each piece.
 pub data Bench {
@@ -43,7 +43,7 @@ pub live bench = @lifted.map(it => bench_with(it))
 // aiming, so they go by the cuts that have been made.
 pub live prospects = prospects_for(@cuts_made)
 
-// This leaves out the choices, so that making one doesn't work out the prospects again.
+// This leaves out the picks, so that making one doesn't work out the prospects again.
 live cuts_made = @lifted.map(it => (it.bed, it.division))
 
 // The line that's being drawn.
@@ -72,7 +72,7 @@ fn bench_with(now: Lifted) -> Bench {
   appraisals = pieces.map(piece => Appraisal.of(piece))
   options = appraisals.map(piece => homes_for(play.game, now.bed, piece))
   var plan = suggest_homes(play.game, now.bed, appraisals)
-  follow(edit plan, now.choices, pieces, options)
+  follow(edit plan, now.picks, pieces, options)
   Bench { bed: now.bed, division: now.division, appraisals, options, plan }
 }
 
@@ -90,7 +90,7 @@ fn after_cut(before: Lifted?, drawn: Stroke?) -> Lifted? {
   if line.length() < shortest_stroke { return none }
   var division = try now.division.after(line)
   division.sweep()
-  Lifted { bed: now.bed, division, choices: still_standing(now.choices) }
+  Lifted { bed: now.bed, division, picks: still_standing(now.picks) }
 }
 
 pub fn lift(bed: Bed) {
@@ -148,9 +148,9 @@ pub fn undo_cut() {
   if edit @lifted is some(now) { @history.undo(edit now) }
 }
 
-pub fn send_piece(piece: Size, home: Home) {
+pub fn pick_home(piece: Size, home: Home) {
   if edit @lifted is some(now) {
-    choose(edit now.choices, Choice { piece: now.division.pieces[piece].crown, home })
+    add_pick(edit now.picks, Pick { piece: now.division.pieces[piece].crown, home })
   }
 }
 

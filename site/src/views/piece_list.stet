@@ -22,7 +22,7 @@ pub view PieceList(bench: Bench) {
           if not piece.sprouts {
             <span class="verdict">{why_it_wont_sprout(piece)}</span>
           } else if bench.division.cuts > 0 {
-            <HomeChoice piece={i} home={bench.plan[i]} options={bench.options[i]}/>
+            <HomePicker piece={i} home={bench.plan[i]} options={bench.options[i]}/>
             <Future name="piece {piece_letter(i)}" piece={bench.division.pieces[i]}/>
           }
         </li>
@@ -33,14 +33,14 @@ pub view PieceList(bench: Bench) {
   </section>
 }
 
-view HomeChoice(piece: Size, home: Home, options: [Home]) {
+view HomePicker(piece: Size, home: Home, options: [Home]) {
   <select
     aria-label="Home for piece {piece_letter(piece)}"
     class.is-gift={home is :neighbor(_)}
     value={home_name(home)}
     on.change={
-      if options.first_where(it => home_name(it) == value) is some(chosen) {
-        cutting.send_piece(piece, chosen)
+      if options.first_where(it => home_name(it) == value) is some(picked) {
+        cutting.pick_home(piece, picked)
       }
     }
   >
