@@ -6,9 +6,10 @@ import ../rules/crown { Crown }
 import ../rules/division { Division }
 import ../rules/game { Game }
 import ../rules/helpers { game_with, slab }
+import ../rules/homes { Home, homes_for }
 import ../rules/lattice { Point }
 import ../rules/picks { redirect }
-import ../rules/replanting { Home, homes_for, suggest_homes }
+import ../rules/suggestion { suggest_homes }
 import ../rules/wishes { Appraisal }
 import ../views/words { home_name, piece_letter, weight }
 import ./page_helpers {

@@ -1,6 +1,6 @@
 // The homes that the player has picked by hand, which overrule the suggested plan.
 import ./crown { Crown }
-import ./replanting { Home }
+import ./homes { Home }
 
 // A piece is known by its crown, since each cut changes the letters.
 pub data Pick { piece: Crown, home: Home }

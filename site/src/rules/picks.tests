@@ -1,5 +1,7 @@
 import ./helpers { appraised_quarters, drawn, game_with, quartered, settled, slab }
-import ./replanting { homes_for, replanted, suggest_homes }
+import ./homes { homes_for }
+import ./replanting { replanted }
+import ./suggestion { suggest_homes }
 
 const beds: List<Home> = [:bed(0), :bed(1), :compost]
 

@@ -1,25 +1,16 @@
-// Finding a home for each piece of a divided crown.
+// Checking a plan for the pieces of a divided crown, and planting them.
 import ./crown { Crown }
 import ./division { Division }
 import ./forecast { will_thrive }
-import ./game { Bed, Game, Garden, bed_count }
+import ./game { Bed, Game }
+import ./homes { Home, is_wanted, plant_at }
 import ./plant { Plant }
 import ./show { is_set_to_win }
 import ./sprouting { is_viable }
 import ./village { Neighbor }
 import ./wishes { Appraisal }
 
-pub type Home = bed(Bed) | neighbor(Neighbor) | compost
-
 pub type Refusal = not_that_crown | uncut | too_many_cuts | wont_sprout | taken | not_wanted
-
-pub spec fn plant_at(game: Game, home: Home) -> Plant? {
-  match home {
-    :bed(bed) => game.beds.get(bed)
-    :neighbor(neighbor) => game.gardens.get(neighbor)?.plant
-    :compost => none
-  }
-}
 
 // The division is of the crown that's in this bed, which has had a year to settle. It took
 // one to three cuts, or four with a ground spade.
@@ -181,71 +172,4 @@ fn settle(edit game: Game, piece: Crown, generation: Size, home: Home) {
     if not is_wanted(game, neighbor, Appraisal.of(piece)) { fail Refusal.not_wanted }
     game.give(plant, neighbor, giver: none)
   }
-}
-
-fn is_wanted(game: Game, neighbor: Neighbor, piece: Appraisal) -> Bool {
-  game.wanting_plants.has(neighbor) and neighbor.wish.is_met_by(piece)
-}
-
-// The lifted crown's own bed comes first.
-fn free_beds(game: Game, lifted: Bed) -> List<Home> {
-  var beds: List<Home> = [:bed(lifted)]
-  for bed in 0..bed_count {
-    if not game.beds.has(bed) { beds.push(:bed(bed)) }
-  }
-
-  beds
-}
-
-// Everywhere that this piece could go.
-pub fn homes_for(game: Game, lifted: Bed, piece: Appraisal) -> List<Home> {
-  if not piece.sprouts { return [:compost] }
-  takers = game.wanting_plants.filter(neighbor => is_wanted(game, neighbor, piece))
-  takers.map(neighbor => Home.neighbor(neighbor)) + free_beds(game, lifted) + [:compost]
-}
-
-// A good first plan. It leaves you a plant if it can, then pleases as many neighbors as it can, and
-// then keeps the best of what's left.
-pub fn suggest_homes(game: Game, lifted: Bed, pieces: [Appraisal]) -> List<Home> {
-  var plans = [List.filled(pieces.size, Home.compost)].list()
-  for neighbor in game.wanting_plants {
-    plans += plans.flat_map(plan => ways_to_please(neighbor, plan, pieces))
-  }
-
-  for edit plan in plans { fill_beds(edit plan, free_beds(game, lifted), pieces) }
-  plans.max_by(plan => merit(game, plan, pieces)) else panic("composting everything is a plan")
-}
-
-fn ways_to_please(neighbor: Neighbor, plan: [Home], pieces: [Appraisal]) -> List<List<Home>> {
-  var ways = List<List<Home>>()
-  for i, piece in pieces {
-    if plan[i] is :compost and neighbor.wish.is_met_by(piece) {
-      var way: List<Home> = plan
-      way[i] = :neighbor(neighbor)
-      ways.push(way)
-    }
-  }
-
-  ways
-}
-
-fn fill_beds(edit plan: List<Home>, beds: [Home], pieces: [Appraisal]) {
-  var spare =
-    List.filled_by(plan.size, i => i).filter(i => plan[i] is :compost and pieces[i].sprouts)
-  spare.sort_by(i => -pieces[i].promise())
-  for rank in 0..min(beds.size, spare.size) { plan[spare[rank]] = beds[rank] }
-}
-
-fn merit(game: Game, plan: [Home], pieces: [Appraisal]) -> (Bool, Int, Int) {
-  var promise = 0
-  for i, home in plan {
-    if home is :bed(_) { promise += pieces[i].promise() }
-  }
-
-  (leaves_you_a_plant(game, plan), plan.count(home => home is :neighbor(_)), promise)
-}
-
-// The lifted crown is still among the game's beds, so it doesn't count.
-pub fn leaves_you_a_plant(game: Game, plan: [Home]) -> Bool {
-  game.beds.size > 1 or plan.any(home => home is :bed(_))
 }

@@ -2,8 +2,8 @@
 import random { Rng }
 import ./forecast { look_ahead }
 import ./game { Bed, Game, first_year }
+import ./homes { Home, plant_at }
 import ./plant { is_a_year_on }
-import ./replanting { Home, plant_at }
 import ./show { hold_show, is_set_to_win, wins_rosette }
 import ./tending { has_tended_garden, stays_tended, tend_gardens, tends_each_garden, was_tended }
 import ./village { Neighbor, smith }

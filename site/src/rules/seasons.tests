@@ -4,9 +4,11 @@ import ./division { Division }
 import ./forecast { outlook_for }
 import ./game { Event }
 import ./helpers { after_years, doomed, game_with, settled, slab }
+import ./homes { leaves_you_a_plant }
 import ./lattice { Point }
+import ./replanting { replanted }
+import ./suggestion { suggest_homes }
 import ./wishes { Appraisal }
-import ./replanting { leaves_you_a_plant, replanted, suggest_homes }
 
 fn news(game: Game) -> List<Event> {
   game.diary.filter(entry => entry.year == game.year).map(entry => entry.event)

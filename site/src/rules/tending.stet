@@ -4,9 +4,9 @@ import ./blade { Stroke }
 import ./crown { Crown }
 import ./division { Division, are_apart, is_part_of, pieces_are_apart }
 import ./game { Game, Garden }
+import ./homes { Home, plant_at }
 import ./lattice { Point }
 import ./plant { Plant }
-import ./replanting { Home, plant_at }
 import ./sprouting { is_viable }
 import ./village { Neighbor }
 import ./wishes { Appraisal }

@@ -7,10 +7,11 @@ import ../rules/blade { Stroke }
 import ../rules/division { Division }
 import ../rules/forecast { Outlook, outlook_for }
 import ../rules/game { Bed }
+import ../rules/homes { Home, homes_for, leaves_you_a_plant }
 import ../rules/lattice { Point }
 import ../rules/picks { Pick, add_pick, follow, still_standing }
 import ../rules/plant { Plant }
-import ../rules/replanting { Home, homes_for, leaves_you_a_plant, suggest_homes }
+import ../rules/suggestion { suggest_homes }
 import ../rules/wishes { Appraisal }
 import ./play
 

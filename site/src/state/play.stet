@@ -3,7 +3,8 @@ import storage
 import widgets/dialog
 import ../rules/division { Division }
 import ../rules/game { Bed, Event, Game }
-import ../rules/replanting { Home, replanted }
+import ../rules/homes { Home }
+import ../rules/replanting { replanted }
 import ../rules/seasons
 import ../rules/village { Neighbor }
 import ./cutting

@@ -1,6 +1,6 @@
 // What each piece has in it, and how the pieces add up.
 import ../rules/division { Division, Piece }
-import ../rules/replanting { Home }
+import ../rules/homes { Home }
 import ../rules/thriving { buds_to_thrive, most_rot_to_thrive }
 import ../state/cutting { Bench }
 import ../state/play

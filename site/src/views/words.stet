@@ -1,7 +1,7 @@
 // How the page puts things.
 import ../rules/forecast { Outlook }
 import ../rules/game { Bed }
-import ../rules/replanting { Home }
+import ../rules/homes { Home }
 import ../rules/sprouting { grams_to_sprout }
 import ../rules/thriving { Marks }
 import ../rules/wishes { Appraisal, Need, Wish }
