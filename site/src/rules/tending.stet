@@ -148,6 +148,7 @@ pub proof fn stays_tended(later: Game, after: Game, before: Game, donor: Neighbo
   prove every home: Home { identical(plant_at(later, home), plant_at(after, home)) }
 }
 
+// Each neighbor who already has a plant takes one turn at `tend`. The rest of this is its proof.
 pub fn tend_gardens(edit game: Game, edit rng: Rng) {
   claim any donor: Neighbor { was_tended(game, old game, donor) }
   claim identical(game.rosettes, old game.rosettes)
@@ -279,27 +280,37 @@ fn tend(edit game: Game, neighbor: Neighbor, edit rng: Rng) {
 
   if game.gardens[neighbor].awaits_show(game.year) { return }
   plant = game.gardens[neighbor].plant
-  friend = if game.plants_owed_by(neighbor) > 0 {
-    nearest_bare_garden(game, neighbor)
-  } else {
-    none
-  }
-
-  would_share = game.beds.is_empty() or friend is not none
-  if not plant.is_crowded() and not (would_share and plant.crown.grams() >= grams_to_share) {
-    return
-  }
+  destination = where_spare_goes(game, neighbor)
+  is_ready_to_share = destination is not :compost and plant.crown.grams() >= grams_to_share
+  if not plant.is_crowded() and not is_ready_to_share { return }
 
   slant = rng.between(-steepest_slant, steepest_slant)
   pieces = best_first(quartered(plant.crown, slant), plant.generation + 1)
   game.gardens[neighbor].plant = pieces.first() else return
   spare = pieces.get(1) else return
+  match destination {
+    :bed(bed) => {
+      game.beds[bed] = spare
+      game.note(:gave_back(neighbor))
+    }
+    :neighbor(friend) => {
+      game.give(spare, friend, giver: neighbor)
+      game.cross_off_plant(neighbor)
+    }
+    :compost => {}
+  }
+}
+
+// Your bare beds come before a plant that's owed. The claims go by `home_for_spare`, which is kept
+// apart from this so that one slip can't change both.
+fn where_spare_goes(game: Game, neighbor: Neighbor) -> Home {
   if game.beds.is_empty() {
-    game.beds[1] = spare
-    game.note(:gave_back(neighbor))
-  } else if friend is some(to) {
-    game.give(spare, to, giver: neighbor)
-    game.cross_off_plant(neighbor)
+    :bed(1)
+  } else if game.plants_owed_by(neighbor) > 0
+      and nearest_bare_garden(game, neighbor) is some(friend) {
+    :neighbor(friend)
+  } else {
+    :compost
   }
 }
 
