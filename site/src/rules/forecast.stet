@@ -1,7 +1,7 @@
 // What's in store for a plant that's left whole.
 import ./game { Game }
 import ./plant { Plant }
-import ./thriving { Marks, is_thriving }
+import ./thriving { Marks, is_thriving, springs_until_show }
 
 pub const springs_ahead = 3
 
@@ -31,7 +31,7 @@ pub spec fn will_thrive(piece: Plant, game: Game) -> Bool {
 
 pub type Outlook = thrives | falls_short(Marks) | dies(spring: Int)
 
-// How a piece that's planted this spring will do by its second.
+// How a piece that's planted this spring will do by the show.
 pub fn outlook_for(piece: Plant, game: Game) -> Outlook {
   claim (result is :thrives) == will_thrive(piece, game)
 
@@ -46,9 +46,13 @@ pub fn outlook_for(piece: Plant, game: Game) -> Outlook {
     }
   }
 
-  first = piece.in_spring(game.year + 1, game.seed) else return :dies(game.year + 1)
-  second = first.in_spring(game.year + 2, game.seed) else return :dies(game.year + 2)
-  marks = Marks.of(second.crown)
+  var grown: Plant? = none
+  for years in 1..=springs_until_show {
+    spring = game.year + years
+    grown = (grown else piece).in_spring(spring, game.seed) else return :dies(spring)
+  }
+
+  marks = Marks.of((grown else piece).crown)
   if marks.thrives() { :thrives } else { :falls_short(marks) }
 }
 

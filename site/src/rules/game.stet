@@ -2,7 +2,7 @@
 import json { Json }
 import random
 import ./plant { Plant }
-import ./thriving { Marks }
+import ./thriving { Marks, springs_until_show }
 import ./village { Neighbor, smith }
 
 pub const first_year = 1987
@@ -10,6 +10,9 @@ pub const bed_count = 3
 pub const stalks_per_pie = 12
 
 pub type Bed = Int where 0 <= it < bed_count
+
+// Gran's clump starts here, and a piece that a neighbor brings back is planted here.
+pub const middle_bed: Bed = 1
 
 // `giver` is none if the plant came from you.
 pub data Garden { plant: Plant, giver: Neighbor?, since: Int }
@@ -20,7 +23,9 @@ pub fn Garden.has_your_whole_gift(self, year: Int) -> Bool {
 }
 
 // Its owner won't divide it until it has been judged.
-pub fn Garden.awaits_show(self, year: Int) -> Bool { @has_your_whole_gift(year) and @plant.age < 2 }
+pub fn Garden.awaits_show(self, year: Int) -> Bool {
+  @has_your_whole_gift(year) and @plant.age < springs_until_show
+}
 
 pub type Event =
   | inherited
@@ -69,7 +74,7 @@ pub fn Game.new(seed: Int) -> Game {
     stalks: stalks_per_pie,
   }
 
-  game.beds[1] = Plant.heirloom(edit rng)
+  game.beds[middle_bed] = Plant.heirloom(edit rng)
   game.note(:inherited)
   game
 }

@@ -1,7 +1,7 @@
 // The village show, where each piece that you gave is judged in its second spring.
 import ./forecast { will_thrive }
 import ./game { Game }
-import ./thriving { Marks, is_thriving }
+import ./thriving { Marks, is_thriving, springs_until_show }
 import ./village { Neighbor }
 
 // This is after the spring's growth, and before anyone divides.
@@ -64,7 +64,7 @@ fn judge(edit game: Game, neighbor: Neighbor) {
   }
 
   garden = game.gardens[neighbor]
-  if not garden.has_your_whole_gift(game.year) or garden.plant.age != 2 { return }
+  if not garden.has_your_whole_gift(game.year) or garden.plant.age != springs_until_show { return }
   marks = Marks.of(garden.plant.crown)
   if not marks.thrives() { return game.note(:missed_rosette(neighbor, marks)) }
   game.rosettes.push(neighbor)

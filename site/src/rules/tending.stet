@@ -3,7 +3,7 @@ import random { Rng }
 import ./blade { Stroke }
 import ./crown { Crown }
 import ./division { Division, are_apart, is_part_of, pieces_are_apart }
-import ./game { Game, Garden }
+import ./game { Game, Garden, middle_bed }
 import ./homes { Home, plant_at }
 import ./lattice { Point }
 import ./plant { Plant }
@@ -305,7 +305,7 @@ fn tend(edit game: Game, neighbor: Neighbor, edit rng: Rng) {
 // apart from this so that one slip can't change both.
 fn where_spare_goes(game: Game, neighbor: Neighbor) -> Home {
   if game.beds.is_empty() {
-    :bed(1)
+    :bed(middle_bed)
   } else if game.plants_owed_by(neighbor) > 0
       and nearest_bare_garden(game, neighbor) is some(friend) {
     :neighbor(friend)

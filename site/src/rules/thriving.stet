@@ -3,6 +3,10 @@ import json { Json }
 import ./crown { Crown }
 import ./sprouting { fed_buds, is_fed }
 
+// A piece is forecast this far, and a gift is left whole this long and then judged. The claims keep
+// their own figure, and views/help.stet and views/piece_list.stet spell it out as "two springs".
+pub const springs_until_show = 2
+
 pub const buds_to_thrive = 4
 pub const most_rot_to_thrive = 100
 

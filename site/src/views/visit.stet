@@ -5,6 +5,7 @@ import ../art/crown_art { CrownArt }
 import ../art/crown_shapes { Frame }
 import ../rules/game { Game, Garden }
 import ../rules/tending { grams_to_share }
+import ../rules/thriving { springs_until_show }
 import ../rules/village { Neighbor }
 import ../rules/wishes { Appraisal }
 import ../state/play
@@ -64,7 +65,7 @@ view TheirPlant(garden: Garden) {
   </p>
   if garden.awaits_show(play.game.year) {
     <p class="due">
-      "It's due to be judged in {garden.since + 2}, and will be left whole until then."
+      "It's due to be judged in {garden.since + springs_until_show}, and will be left whole until then."
     </p>
   }
 }

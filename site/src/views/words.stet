@@ -3,7 +3,7 @@ import ../rules/forecast { Outlook }
 import ../rules/game { Bed }
 import ../rules/homes { Home }
 import ../rules/sprouting { grams_to_sprout }
-import ../rules/thriving { Marks }
+import ../rules/thriving { Marks, springs_until_show }
 import ../rules/wishes { Appraisal, Need, Wish }
 
 pub fn weight(grams: Int) -> Text { "{grams.with_commas()} g" }
@@ -40,7 +40,7 @@ pub fn why_it_wont_sprout(piece: Appraisal) -> Text {
 pub fn outlook_words(outlook: Outlook, year: Int) -> Text {
   match outlook {
     :thrives => "Will thrive"
-    :falls_short(marks) => "Falls short in {year + 2}: {shortfall_words(marks)}"
+    :falls_short(marks) => "Falls short in {year + springs_until_show}: {shortfall_words(marks)}"
     :dies(spring) => "Dies in {spring}"
   }
 }
