@@ -1,5 +1,6 @@
 import ../rules/division { Division }
 import ../rules/helpers { drawn }
+import ../rules/lattice { Point }
 
 test "a cut through one kind of tissue leaves a face of that kind alone" {
   mark = each("1", "=", "#")

@@ -4,7 +4,7 @@ import ../rules/game { Game }
 import ../rules/helpers { doomed, game_with, settled, slab }
 import ../rules/seasons { pass_year }
 import ../rules/village { Neighbor }
-import ../views/diary { event_words }
+import ../views/words { event_words }
 import ./page_helpers {
   across_heirloom, aslant_heirloom, cut, down_heirloom, notices, open_game, pick,
 }

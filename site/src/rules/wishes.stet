@@ -28,6 +28,8 @@ pub fn Appraisal.of(crown: Crown) -> Appraisal {
   }
 }
 
+pub fn Appraisal.starved_buds(self) -> Int { @living_buds - @fed_buds }
+
 // A rough measure of how well a piece will do, for choosing which to keep.
 pub fn Appraisal.promise(self) -> Int { @root_grams + 150 * @fed_buds - 4 * @rot_grams }
 

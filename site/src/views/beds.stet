@@ -1,8 +1,8 @@
 // Your three beds, cut away to show each crown under its leaves.
 import icons { Icon }
 import ../art/crown_art { CrownArt }
-import ../art/crown_shapes { Frame }
 import ../art/foliage { Foliage }
+import ../art/frame { Frame }
 import ../rules/game { Bed, bed_count }
 import ../rules/plant { Plant }
 import ../rules/wishes { Appraisal }

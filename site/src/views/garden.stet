@@ -4,10 +4,11 @@ import widgets/toasts
 import ../rules/game { Event, Game }
 import ../state/play
 import ./beds { Beds }
-import ./diary { Diary, event_words }
+import ./diary { Diary }
 import ./ending { Ending }
 import ./requests { Requests }
 import ./village_map { VillageMap }
+import ./words { event_words }
 
 // The page shows this many toasts at once, and one more would replace the oldest.
 const most_notices = 3

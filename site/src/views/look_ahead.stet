@@ -1,7 +1,7 @@
 // A plant's next three springs, if it's left whole.
 import widgets/dialog
 import ../art/crown_art { CrownArt, OutlineArt }
-import ../art/crown_shapes { Frame }
+import ../art/frame { Frame }
 import ../rules/blade { Stroke }
 import ../rules/forecast { look_ahead, springs_ahead }
 import ../rules/plant { Plant }
@@ -46,7 +46,7 @@ pub view LookAhead(name: Str, plant: Plant, faces: [Stroke] = [], on.close) {
 view Figures(plant: Plant) {
   live appraisal = Appraisal.of(plant.crown)
 
-  starved = @appraisal.living_buds - @appraisal.fed_buds
+  starved = @appraisal.starved_buds()
 
   <dl>
     <dt>"Weight"</dt><dd>{weight(@appraisal.grams)}</dd>

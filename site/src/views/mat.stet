@@ -1,6 +1,6 @@
 // The sacking where a lifted crown lies, and where cuts are drawn.
 import ../art/crown_art { CrownArt }
-import ../art/crown_shapes { Frame }
+import ../art/frame { Frame }
 import ../art/marks { badge_place, blade_path }
 import ../rules/blade { bud_radius }
 import ../rules/lattice { Point }

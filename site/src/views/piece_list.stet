@@ -29,7 +29,11 @@ pub view PieceList(bench: Bench) {
       }
     </ul>
     <Sweepings division={bench.division}/>
-    if bench.division.cuts > 0 { <Tally bench={bench}/> }
+    if bench.division.cuts > 0 {
+      <ShareBar bench={bench}/>
+      <Tally division={bench.division}/>
+      <ThrivingNote/>
+    }
   </section>
 }
 
@@ -93,26 +97,25 @@ view Sweepings(division: Division) {
   </p>
 }
 
-// This accounts for the whole crown, so it counts the crumbs too.
-view Tally(bench: Bench) {
-  division = bench.division
-  parts = division.pieces + division.crumbs
+// Each piece's share of the crown's weight, and then the crumbs'.
+view ShareBar(bench: Bench) {
+  crumbs = bench.division.crumbs
 
   <div class="shares" aria-hidden="true">
     for i, piece in bench.appraisals key i {
       <span class.sprouts={piece.sprouts} style.flex-grow="{piece.grams}"></span>
     }
-    if not division.crumbs.is_empty() {
-      <span style.flex-grow="{grams_of(division.crumbs)}"></span>
-    }
+    if not crumbs.is_empty() { <span style.flex-grow="{grams_of(crumbs)}"></span> }
   </div>
+}
+
+// This accounts for the whole crown, so it counts the crumbs too.
+view Tally(division: Division) {
+  parts = division.pieces + division.crumbs
+
   <p class="tally">
     "Together they weigh {weight(grams_of(parts))}, of the {weight(division.whole.grams())} you lifted. "
     <span>{bud_tally(division)}</span>
-  </p>
-  <p class="standard">
-    "To thrive, a piece needs {buds_to_thrive} buds and at most "
-    <span class="unbroken">"{weight(most_rot_to_thrive)} of rot"</span>" two springs from now."
   </p>
 }
 
@@ -121,4 +124,11 @@ fn bud_tally(division: Division) -> Text {
   "Living buds: {division.living_buds_kept()} kept, "
     + (if swept == 0 { "" } else { "{swept} swept up, " })
     + "{division.living_buds_destroyed()} destroyed."
+}
+
+view ThrivingNote() {
+  <p class="standard">
+    "To thrive, a piece needs {buds_to_thrive} buds and at most "
+    <span class="unbroken">"{weight(most_rot_to_thrive)} of rot"</span>" two springs from now."
+  </p>
 }

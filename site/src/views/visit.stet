@@ -2,7 +2,7 @@
 import icons { Icon }
 import widgets/dialog
 import ../art/crown_art { CrownArt }
-import ../art/crown_shapes { Frame }
+import ../art/frame { Frame }
 import ../rules/game { Game, Garden }
 import ../rules/tending { grams_to_share }
 import ../rules/thriving { springs_until_show }

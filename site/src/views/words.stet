@@ -1,6 +1,6 @@
 // How the page puts things.
 import ../rules/forecast { Outlook }
-import ../rules/game { Bed }
+import ../rules/game { Bed, Event }
 import ../rules/homes { Home }
 import ../rules/sprouting { grams_to_sprout }
 import ../rules/thriving { Marks, springs_until_show }
@@ -19,7 +19,7 @@ pub fn piece_letter(index: Size) -> Text {
 }
 
 pub view Contents(piece: Appraisal) {
-  starved = piece.living_buds - piece.fed_buds
+  starved = piece.starved_buds()
 
   if piece.fed_buds > 0 or starved == 0 { {piece.fed_buds.with_noun("bud", "buds")} }
   if piece.fed_buds > 0 and starved > 0 { " · " }
@@ -80,5 +80,31 @@ pub fn home_name(home: Home) -> Text {
     :bed(bed) => "Your {bed_name(bed)}"
     :neighbor(neighbor) => neighbor.title
     :compost => "Compost"
+  }
+}
+
+pub fn event_words(event: Event) -> Text {
+  match event {
+    :inherited => "Gran left you her cottage, her spade and her rhubarb."
+    :divided(pieces, 0) => "{division_words(pieces)}, and spared every living bud."
+    :divided(pieces, lost) => "{division_words(pieces)}, and lost {lost.with_noun("bud", "buds")}."
+    :gave(to) => "{to.title} planted a piece."
+    :passed_on(from, to) => "{from.title} passed a piece on to {to.title}."
+    :gave_back(from) => "{from.title} saw your bare beds, and brought a piece back."
+    :baked(who) => "You baked {who.title} a pie."
+    :died_at_home(bed) => "The crown in your {bed_name(bed)} died of age and rot."
+    :died_away(owner) => "{owner.title} lost their plant to age and rot."
+    :won_rosette(who) => "Your gift to {who.title} won a rosette at the show."
+    :missed_rosette(who, marks) =>
+      "Your gift to {who.title} missed a rosette at the show, with {shortfall_words(marks)}."
+  }
+}
+
+// Crumbs aren't counted among the pieces.
+fn division_words(pieces: Int) -> Text {
+  match pieces {
+    0 => "You cut a crown into crumbs"
+    1 => "You trimmed a crown"
+    else => "You cut a crown into {pieces} pieces"
   }
 }
