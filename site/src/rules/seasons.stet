@@ -191,8 +191,6 @@ proof fn stages_make_a_year(before: Game, grown: Game, judged: Game, after: Game
       plant_at(after, home) is some(now)
         and (identical(now, shown) or (home is :neighbor(_) and now.age == 0))
     }
-  } by {
-    cases home
   }
 
   claim every it: Neighbor {
